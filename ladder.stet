@@ -5,7 +5,7 @@ pub type Ladder { pub readonly temperatures: List<F64> }
   claim is_ladder(@temperatures)
 
 // Why a ladder couldn't be made.
-pub type LadderError = too_few_rungs | not_positive(rung: Int) | not_rising(rung: Int)
+pub type LadderError = too_few_rungs | not_positive(rung: Int) | not_rising(rung: Int) | too_crowded
 
 pub LadderError is Shown {
   fn text(self) -> Text {
@@ -13,6 +13,7 @@ pub LadderError is Shown {
       :too_few_rungs => "a ladder needs at least two rungs"
       :not_positive(rung) => "the temperature of rung {rung} isn't a positive number"
       :not_rising(rung) => "rung {rung} isn't hotter than the rung below it"
+      :too_crowded => "the rungs would be too close for floating-point numbers to tell apart"
     }
   }
 }
@@ -44,8 +45,82 @@ pub fn Ladder.of(take temperatures: List<F64>) -> Ladder fails LadderError {
   Ladder { temperatures }
 }
 
+// Makes a ladder with the same ratio between each rung and the next.
+pub fn Ladder.geometric(coldest: F64, hottest: F64, size: Int) -> Ladder fails LadderError {
+  claim if succeeds {
+    result.size() == size and result.coldest() == coldest and result.hottest() == hottest
+  }
+
+  if size < 2 { fail :too_few_rungs }
+  if coldest.is_nan() or coldest <= 0.0 { fail :not_positive(0) }
+  if hottest.is_nan() or hottest <= 0.0 { fail :not_positive(size - 1) }
+  if hottest <= coldest { fail :not_rising(size - 1) }
+  Ladder.of([coldest, hottest]).respaced([1.0], size)
+}
+
 pub fn Ladder.size(self) -> Size { @temperatures.size }
 
 pub fn Ladder.coldest(self) -> F64 { @temperatures[0] }
 
 pub fn Ladder.hottest(self) -> F64 { @temperatures[@temperatures.size - 1] }
+
+// Returns a ladder of `size` rungs between the same two ends, on which every gap should reject as
+// many swaps as every other. `rejection_rates` has the rate that each of this ladder's gaps had.
+//
+// The rates of narrow gaps add up like distances, so this lays them end to end, cuts that line into
+// equal parts, and looks up the temperature at each cut.
+pub fn Ladder.respaced(self, rejection_rates: [F64], size: Int) -> Ladder fails LadderError {
+  require rejection_rates.size == @size() - 1
+
+  claim if succeeds {
+    result.size() == size and result.coldest() == @coldest() and result.hottest() == @hottest()
+  }
+
+  if size < 2 { fail :too_few_rungs }
+  distances = rung_distances(rejection_rates)
+  total = distances[distances.size - 1]
+  var temperatures: List<F64> = [@coldest()]
+  for rung in 1..size - 1 {
+    temperatures.push(@temperature_along(distances, total * F64(rung) / F64(size - 1)))
+  }
+
+  temperatures.push(@hottest())
+
+  // Rounding can make two rungs meet, so the order is checked and never assumed.
+  Ladder.of(temperatures) catch _ { fail :too_crowded }
+}
+
+// Returns how far each rung is from the coldest, which is the sum of the rejection rates below it.
+// If nothing was rejected, all gaps count as equally wide, so that the ladder keeps its shape.
+fn rung_distances(rejection_rates: [F64]) -> List<F64> {
+  claim result.size == rejection_rates.size + 1
+
+  any_rejected = rejection_rates.any(rate => rate > 0.0)
+  var distances: List<F64> = [0.0], total = 0.0
+  for rate in rejection_rates {
+    total += if any_rejected { rate } else { 1.0 }
+    distances.push(total)
+  }
+
+  distances
+}
+
+// Returns the temperature at a distance that's short of the hottest rung's.
+fn Ladder.temperature_along(self, distances: [F64], distance: F64) -> F64 {
+  require distances.size == @size()
+
+  // This never finds a gap of no width, since that has no distance inside it.
+  gap = distances[1..distances.size - 1].partition_point(start => start <= distance)
+  fraction = (distance - distances[gap]) / (distances[gap + 1] - distances[gap])
+  interpolate(@temperatures[gap], @temperatures[gap + 1], fraction)
+}
+
+// Rejections depend mostly on the ratio of two temperatures, so this interpolates in the logarithm.
+// There's no ratio to an infinite temperature, so there it interpolates in the inverse.
+fn interpolate(cold: F64, hot: F64, fraction: F64) -> F64 {
+  rest = 1.0 - fraction
+  if not hot.is_finite() { return cold / rest }
+
+  // `hot / cold` could overflow. Unlike `fraction`, `1.0 - rest` adds up with `rest` to exactly 1.
+  cold.pow(rest) * hot.pow(1.0 - rest)
+}

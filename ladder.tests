@@ -30,4 +30,92 @@ test "a refusal says what's wrong" {
   expect "{LadderError.too_few_rungs}" == "a ladder needs at least two rungs"
   expect "{LadderError.not_positive(1)}" == "the temperature of rung 1 isn't a positive number"
   expect "{LadderError.not_rising(2)}" == "rung 2 isn't hotter than the rung below it"
+  expect "{LadderError.too_crowded}".contains("too close")
+}
+
+fn Ladder.is_near(self, expected: [F64]) -> Bool {
+  @size() == expected.size and every rung, wanted in expected {
+    @temperatures[rung] == wanted or (@temperatures[rung] / wanted).is_near(1.0, 1e-12)
+  }
+}
+
+test "a geometric ladder has equal ratios" {
+  expect Ladder.geometric(1.0, 8.0, 4).is_near([1.0, 2.0, 4.0, 8.0])
+  expect Ladder.geometric(1.0, 8.0, 2).temperatures == [1.0, 8.0]
+  expect Ladder.geometric(1e-300, 1e300, 5).is_near([1e-300, 1e-150, 1.0, 1e150, 1e300])
+}
+
+test "a ladder to infinity has equal steps in the inverse temperature" {
+  expect Ladder.geometric(3.0, F64.infinity(), 4).is_near([3.0, 4.5, 9.0, F64.infinity()])
+}
+
+test "a geometric ladder refuses bad ends and sizes" {
+  bad = each(0.0, -1.0, F64.nan())
+  expect Ladder.geometric(1.0, 2.0, each(1, 0, Int.min_value())) fails :too_few_rungs
+  expect Ladder.geometric(bad, 2.0, 5) fails :not_positive(0)
+  expect Ladder.geometric(1.0, bad, 5) fails :not_positive(4)
+  expect Ladder.geometric(2.0, each(1.0, 2.0), 5) fails :not_rising(4)
+}
+
+test "rungs that can't be told apart are refused" {
+  expect Ladder.geometric(1.0, 1.0 + F64.epsilon(), 2) succeeds
+  expect Ladder.geometric(1.0, 1.0 + F64.epsilon(), 3) fails :too_crowded
+}
+
+test "rungs move toward the gap that rejects the most" {
+  ladder = Ladder.of([1.0, 2.0, 16.0])
+  expect ladder.respaced([0.25, 0.75], 3).is_near([1.0, 4.0, 16.0])
+  expect Ladder.of([1.0, 8.0, 9.0]).respaced([0.75, 0.25], 3).is_near([1.0, 4.0, 9.0])
+}
+
+test "rungs leave the gaps that reject nothing" {
+  ladder = Ladder.of([1.0, 2.0, 16.0, 17.0])
+  expect ladder.respaced([0.0, 0.9, 0.0], 4).is_near([1.0, 4.0, 8.0, 17.0])
+}
+
+test "a ladder whose rejections are even stays as it is" {
+  ladder = Ladder.of([1.0, 2.0, 16.0, 17.0, F64.infinity()])
+  rate = each(0.0, 0.3, 1.0)
+  expect ladder.respaced([rate; 4], 5).is_near(ladder.temperatures)
+}
+
+test "respacing can add rungs or drop them" {
+  ladder = Ladder.of([1.0, 2.0, 16.0])
+  expect ladder.respaced([0.25, 0.75], 5).is_near([1.0, 2.0, 4.0, 8.0, 16.0])
+  expect ladder.respaced([0.25, 0.75], 2).temperatures == [1.0, 16.0]
+  expect ladder.respaced([0.25, 0.75], 1) fails :too_few_rungs
+}
+
+type Percent = Int where 0 <= it <= 100
+data Gap { growth: u8, rejected: Percent }
+type Gaps = List<Gap> where 1 <= it.size <= 40
+type Rungs = Int where 2 <= it <= 60
+
+// The rejections between two temperatures, if each gap's are spread evenly over its logarithm.
+fn rejections_between(ladder: Ladder, rates: [F64], cold: F64, hot: F64) -> F64 {
+  var total = 0.0
+  for gap, rate in rates {
+    low = ladder.temperatures[gap]
+    high = ladder.temperatures[gap + 1]
+    overlap = (min(hot, high) / max(cold, low)).ln()
+    if overlap > 0.0 { total += rate * overlap / (high / low).ln() }
+  }
+
+  total
+}
+
+test "each new gap gets an equal share of the rejections" (gaps: Gaps, size: Rungs) {
+  var temperatures: List<F64> = [0.01]
+  for index, gap in gaps {
+    temperatures.push(temperatures[index] * (1.01 + F64(gap.growth) / 9.0))
+  }
+
+  ladder = Ladder.of(temperatures)
+  rates = gaps.map(gap => F64(gap.rejected) / 100.0)
+  share = F64(gaps.sum(gap => gap.rejected)) / 100.0 / F64(size - 1)
+
+  respaced = ladder.respaced(rates, size).temperatures
+  for gap in 0..size - 1 {
+    expect rejections_between(ladder, rates, respaced[gap], respaced[gap + 1]).is_near(share, 1e-9)
+  }
 }
