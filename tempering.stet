@@ -1,9 +1,182 @@
-// Tunes the temperatures of a parallel tempering run.
+// Runs the ladder of a parallel tempering search. The caller runs the copies of the search, and
+// after each stretch of work reports their energies to a Tuner, which decides who swaps.
+//
+// Copies and rungs are both numbered from 0, and rung 0 is the coldest. A swap trades two copies'
+// temperatures, so their states never have to move.
 
 pub module
 
-import ./ladder
+import ./ladder { Ladder }
+import ./metropolis { Contender }
+import ./placement { Placement }
 
 must only panic explicitly
 
 pub type LadderError = ladder.LadderError
+pub type Swap = placement.Swap
+
+// Why a report was refused.
+pub type ReportError =
+  | wrong_energy_count(expected: Int, given: Int)
+  | wrong_draw_count(expected: Int, given: Int)
+  | energy_is_nan(copy_id: Int)
+  | draw_out_of_range(index: Int)
+
+pub ReportError is Shown {
+  fn text(self) -> Text {
+    match self {
+      :wrong_energy_count(expected, given) => "expected {expected} energies, but got {given}"
+      :wrong_draw_count(expected, given) => "expected {expected} random numbers, but got {given}"
+      :energy_is_nan(copy_id) => "the energy of copy {copy_id} isn't a number"
+      :draw_out_of_range(index) => "random number {index} isn't between 0 and 1"
+    }
+  }
+}
+
+pub type Tuner {
+  ladder: Ladder,
+  placement: Placement,
+  // How many reports have been accepted.
+  pub readonly steps: Size = 0,
+}
+  claim @placement.size() == @ladder.size()
+
+  // The two ends never move, and no rung comes or goes.
+  claim every pub method {
+    @copies() == (old self).copies()
+      and @temperatures()[0] == (old self).temperatures()[0]
+      and @temperatures().last() == (old self).temperatures().last()
+  }
+
+// Starts with the same ratio between each temperature and the next. `hottest` may be infinite.
+pub fn Tuner.new(coldest: F64, hottest: F64, copies: Int) -> Tuner fails LadderError {
+  claim if succeeds {
+    result.copies() == copies
+      and result.temperatures()[0] == coldest
+      and result.temperatures()[copies - 1] == hottest
+  }
+
+  Tuner.on(Ladder.geometric(coldest, hottest, copies))
+}
+
+// Starts with one copy at each of these temperatures, which go from coldest to hottest.
+pub fn Tuner.from_temperatures(temperatures: [F64]) -> Tuner fails LadderError {
+  claim succeeds == ladder.is_ladder(temperatures)
+  claim if succeeds { identical(result.temperatures(), temperatures) }
+
+  Tuner.on(Ladder.of(copy temperatures))
+}
+
+fn Tuner.on(take rungs: Ladder) -> Tuner {
+  Tuner { placement: Placement.new(rungs.size()), ladder: rungs }
+}
+
+// The number of copies, which is also the number of rungs.
+pub fn Tuner.copies(self) -> Size { @ladder.size() }
+
+// The temperature of each rung, coldest first.
+pub fn Tuner.temperatures(self) -> [F64] {
+  claim result.size == @copies() and ladder.is_ladder(result)
+
+  @ladder.temperatures
+}
+
+// The temperature that a copy should search at until the next step.
+pub fn Tuner.temperature_of(self, copy_id: Int) -> F64 {
+  require 0 <= copy_id < @copies()
+
+  claim result == @temperatures()[@rung_of(copy_id)]
+
+  @ladder.temperatures[@rung_of(copy_id)]
+}
+
+pub fn Tuner.rung_of(self, copy_id: Int) -> Size {
+  require 0 <= copy_id < @copies()
+
+  claim result < @copies() and @copy_at(result) == copy_id
+
+  @placement.rungs[copy_id]
+}
+
+pub fn Tuner.copy_at(self, rung: Int) -> Size {
+  require 0 <= rung < @copies()
+
+  claim result < @copies()
+
+  @placement.holders[rung]
+}
+
+// How many random numbers `step` takes. It's the same at every step.
+pub fn Tuner.draws_per_step(self) -> Size { @copies() / 2 }
+
+// Takes each copy's energy, in the order of the copies and not of the rungs, and `draws_per_step()`
+// fresh uniform random numbers from 0 to 1. Lower energies are better. Makes this step's swaps, and
+// returns them.
+pub fn Tuner.step(edit self, energies: [F64], draws: [F64]) -> List<Swap> fails ReportError {
+  claim succeeds == (old self).is_valid_report(energies, draws)
+  claim if fails { identical(self, old self) }
+  claim if succeeds { placement.are_the_moves(result, old @placement, @placement) }
+  claim if succeeds {
+    @steps == old @steps + 1 and every gap in 0..@copies() - 1 {
+      result.any(swap => swap.gap == gap) == (old self).should_swap(gap, energies, draws)
+    }
+  }
+
+  @check_report(energies, draws)
+  chances = @swap_chances(energies)
+  swaps = @placement.swap_across(choose_gaps(chances, draws, @steps))
+  @steps += 1
+  swaps
+}
+
+fn Tuner.check_report(self, energies: [F64], draws: [F64]) fails ReportError {
+  if energies.size != @copies() { fail :wrong_energy_count(@copies(), energies.size) }
+  if draws.size != @draws_per_step() { fail :wrong_draw_count(@draws_per_step(), draws.size) }
+  if energies.find_where(energy => energy.is_nan()) is some(at) { fail :energy_is_nan(at) }
+  if draws.find_where(draw => not (0.0 <= draw <= 1.0)) is some(at) { fail :draw_out_of_range(at) }
+}
+
+// Returns the chance of a swap across each gap.
+fn Tuner.swap_chances(self, energies: [F64]) -> List<F64> {
+  proved require energies.size == @copies()
+
+  List.filled_by(@copies() - 1, gap => {
+    metropolis.swap_chance(@contender(gap, energies), @contender(gap + 1, energies))
+  })
+}
+
+fn Tuner.contender(self, rung: Int, energies: [F64]) -> Contender {
+  proved require 0 <= rung < @copies() and energies.size == @copies()
+
+  Contender { temperature: @ladder.temperatures[rung], energy: energies[@copy_at(rung)] }
+}
+
+// Even gaps take their turn on even steps, and odd gaps on odd ones. Don't pick them at random:
+// with strict turns, a copy keeps going the same way until it's rejected, and so it crosses the
+// ladder far sooner than by a random walk.
+fn choose_gaps(chances: [F64], draws: [F64], step: Size) -> List<Bool> {
+  proved require draws.size == (chances.size + 1) / 2
+
+  List.filled_by(chances.size, gap => {
+    gap % 2 == step % 2 and metropolis.is_accepted(chances[gap], draws[gap / 2])
+  })
+}
+
+// The claims above are written in terms of these definitions.
+
+spec fn Tuner.is_valid_report(self, energies: [F64], draws: [F64]) -> Bool {
+  energies.size == @copies()
+    and draws.size == @copies() / 2
+    and energies.all(energy => not energy.is_nan())
+    and draws.all(draw => 0.0 <= draw <= 1.0)
+}
+
+// It's this gap's turn, and the Metropolis rule accepts the two copies that are on either side.
+spec fn Tuner.should_swap(self, gap: Int, energies: [F64], draws: [F64]) -> Bool {
+  require 0 <= gap < @copies() - 1 and @is_valid_report(energies, draws)
+
+  cold = Contender { temperature: @temperatures()[gap], energy: energies[@copy_at(gap)] }
+  hot = Contender { temperature: @temperatures()[gap + 1], energy: energies[@copy_at(gap + 1)] }
+  (gap + @steps) % 2 == 0
+    and metropolis.is_accepted(metropolis.swap_chance(cold, hot), draws[gap / 2])
+}

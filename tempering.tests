@@ -1,0 +1,53 @@
+fn Tuner.holders(self) -> List<Int> { List.filled_by(@copies(), rung => Int(@copy_at(rung))) }
+
+test "a new tuner has each copy on its own rung" {
+  tuner = Tuner.new(1.0, 16.0, 3)
+  expect tuner.temperatures() == [1.0, 4.0, 16.0] and tuner.holders() == [0, 1, 2]
+  expect tuner.copies() == 3 and tuner.draws_per_step() == 1 and tuner.steps == 0
+}
+
+test "a tuner needs a proper ladder" {
+  expect Tuner.new(1.0, 16.0, 1) fails :too_few_rungs
+  expect Tuner.from_temperatures([1.0, 3.0, 2.0]) fails :not_rising(2)
+}
+
+test "even and odd gaps take turns" {
+  var tuner = Tuner.from_temperatures([1.0, 2.0, 3.0, 4.0])
+  expect tuner.step([0.0; 4], [0.5, 0.5]).map(swap => swap.gap) == [0, 2]
+  expect tuner.step([0.0; 4], [0.5, 0.5]) == [Swap { gap: 1, heated: 0, cooled: 3 }]
+  expect tuner.holders() == [1, 3, 0, 2] and tuner.steps == 2
+  expect tuner.rung_of(0) == 2 and tuner.temperature_of(0) == 3.0
+}
+
+test "each gap is decided by its own random number" {
+  // Both gaps have a chance of 1/e, or 0.368.
+  var tuner = Tuner.from_temperatures([1.0, 2.0, 4.0, 8.0])
+  expect tuner.step([0.0, 2.0, 0.0, 8.0], [0.37, 0.36]) == [Swap { gap: 2, heated: 2, cooled: 3 }]
+}
+
+test "energies are listed by copy, wherever the copies are" {
+  var tuner = Tuner.from_temperatures([1.0, 2.0, 4.0])
+  _ = tuner.step([0.0; 3], [0.5])
+  expect tuner.holders() == [1, 0, 2]
+
+  // Copy 0 is better than copy 2, which is just above it, though copy 1 isn't.
+  expect tuner.step([-1000.0, 1000.0, 0.0], [0.5]).is_empty()
+}
+
+test "a bad report is refused, and changes nothing" {
+  var tuner = Tuner.new(1.0, 16.0, 4)
+  before = tuner
+  expect tuner.step([0.0; 3], [0.5, 0.5]) fails :wrong_energy_count(4, 3)
+  expect tuner.step([], []) fails :wrong_energy_count(4, 0)
+  expect tuner.step([0.0; 4], [0.5; 4]) fails :wrong_draw_count(2, 4)
+  expect tuner.step([0.0, 0.0, F64.nan(), 0.0], [0.5, 0.5]) fails :energy_is_nan(2)
+  expect tuner.step([0.0; 4], [0.5, each(-0.1, 1.1, F64.nan())]) fails :draw_out_of_range(1)
+  expect tuner == before
+}
+
+test "a refusal says what's wrong with the report" {
+  expect "{ReportError.wrong_energy_count(4, 3)}" == "expected 4 energies, but got 3"
+  expect "{ReportError.wrong_draw_count(2, 4)}" == "expected 2 random numbers, but got 4"
+  expect "{ReportError.energy_is_nan(2)}" == "the energy of copy 2 isn't a number"
+  expect "{ReportError.draw_out_of_range(1)}" == "random number 1 isn't between 0 and 1"
+}
