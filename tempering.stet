@@ -9,6 +9,7 @@ pub module
 import ./ladder { Ladder }
 import ./metropolis { Contender }
 import ./placement { Placement }
+import ./trips { Trips }
 
 must only panic explicitly
 
@@ -36,10 +37,11 @@ pub ReportError is Shown {
 pub type Tuner {
   ladder: Ladder,
   placement: Placement,
+  trips: Trips,
   // How many reports have been accepted.
   pub readonly steps: Size = 0,
 }
-  claim @placement.size() == @ladder.size()
+  claim @placement.size() == @ladder.size() and @trips.copies() == @ladder.size()
 
   // The two ends never move, and no rung comes or goes.
   claim every pub method {
@@ -68,7 +70,7 @@ pub fn Tuner.from_temperatures(temperatures: [F64]) -> Tuner fails LadderError {
 }
 
 fn Tuner.on(take rungs: Ladder) -> Tuner {
-  Tuner { placement: Placement.new(rungs.size()), ladder: rungs }
+  Tuner { placement: Placement.new(rungs.size()), trips: Trips.new(rungs.size()), ladder: rungs }
 }
 
 // The number of copies, which is also the number of rungs.
@@ -106,6 +108,16 @@ pub fn Tuner.copy_at(self, rung: Int) -> Size {
   @placement.holders[rung]
 }
 
+// How many times any copy has gone from the hottest rung to the coldest and back.
+pub fn Tuner.round_trips(self) -> Size { @trips.total }
+
+// One copy's share of those. A copy that has far fewer than the others is stuck somewhere.
+pub fn Tuner.round_trips_of(self, copy_id: Int) -> Size {
+  require 0 <= copy_id < @copies()
+
+  @trips.made_by(copy_id)
+}
+
 // How many random numbers `step` takes. It's the same at every step.
 pub fn Tuner.draws_per_step(self) -> Size { @copies() / 2 }
 
@@ -125,6 +137,7 @@ pub fn Tuner.step(edit self, energies: [F64], draws: [F64]) -> List<Swap> fails 
   @check_report(energies, draws)
   chances = @swap_chances(energies)
   swaps = @placement.swap_across(choose_gaps(chances, draws, @steps))
+  @trips.observe(coldest: @placement.holders[0], hottest: @placement.holders[@placement.size() - 1])
   @steps += 1
   swaps
 }

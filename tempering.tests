@@ -51,3 +51,27 @@ test "a refusal says what's wrong with the report" {
   expect "{ReportError.energy_is_nan(2)}" == "the energy of copy 2 isn't a number"
   expect "{ReportError.draw_out_of_range(1)}" == "random number 1 isn't between 0 and 1"
 }
+
+test "with no rejections, every copy makes a round trip in twice as many steps as there are rungs" {
+  copies = each(2, 3, 4, 9)
+  var tuner = Tuner.new(1.0, 16.0, copies)
+  energies = List.filled(copies, 0.0)
+  draws = List.filled(tuner.draws_per_step(), 0.5)
+  for _ in 0..4 * copies { _ = tuner.step(energies, draws) }
+
+  before = tuner
+  for _ in 0..2 * copies { _ = tuner.step(energies, draws) }
+  expect tuner.round_trips() == before.round_trips() + copies
+  for copy_id in 0..copies {
+    expect tuner.round_trips_of(copy_id) == before.round_trips_of(copy_id) + 1
+  }
+}
+
+test "one gap that never swaps stops all round trips" {
+  var tuner = Tuner.new(1.0, 16.0, 4)
+  for _ in 0..100 {
+    _ = tuner.step([0.0, 0.0, F64.infinity(), F64.infinity()], [0.0, 0.0])
+  }
+
+  expect tuner.round_trips() == 0
+}
