@@ -9,12 +9,17 @@ pub module
 import ./ladder { Ladder }
 import ./metropolis { Contender }
 import ./placement { Placement }
+import ./rounds { Tally }
 import ./trips { Trips }
 
 must only panic explicitly
 
 pub type LadderError = ladder.LadderError
+pub type Round = rounds.Round
+pub type RoundLength = rounds.RoundLength
 pub type Swap = placement.Swap
+
+pub const default_first_round_steps = 16
 
 // Why a report was refused.
 pub type ReportError =
@@ -38,10 +43,14 @@ pub type Tuner {
   ladder: Ladder,
   placement: Placement,
   trips: Trips,
+  tally: Tally,
   // How many reports have been accepted.
   pub readonly steps: Size = 0,
+  // What the latest finished round measured, or none during the first.
+  pub readonly last_round: Round? = none,
 }
   claim @placement.size() == @ladder.size() and @trips.copies() == @ladder.size()
+  claim @tally.gaps() == @ladder.size() - 1
 
   // The two ends never move, and no rung comes or goes.
   claim every pub method {
@@ -51,26 +60,39 @@ pub type Tuner {
   }
 
 // Starts with the same ratio between each temperature and the next. `hottest` may be infinite.
-pub fn Tuner.new(coldest: F64, hottest: F64, copies: Int) -> Tuner fails LadderError {
+pub fn Tuner.new(
+  coldest: F64,
+  hottest: F64,
+  copies: Int,
+  first_round_steps: RoundLength = default_first_round_steps,
+) -> Tuner fails LadderError {
   claim if succeeds {
     result.copies() == copies
       and result.temperatures()[0] == coldest
       and result.temperatures()[copies - 1] == hottest
   }
 
-  Tuner.on(Ladder.geometric(coldest, hottest, copies))
+  Tuner.on(Ladder.geometric(coldest, hottest, copies), first_round_steps)
 }
 
 // Starts with one copy at each of these temperatures, which go from coldest to hottest.
-pub fn Tuner.from_temperatures(temperatures: [F64]) -> Tuner fails LadderError {
+pub fn Tuner.from_temperatures(
+  temperatures: [F64],
+  first_round_steps: RoundLength = default_first_round_steps,
+) -> Tuner fails LadderError {
   claim succeeds == ladder.is_ladder(temperatures)
   claim if succeeds { identical(result.temperatures(), temperatures) }
 
-  Tuner.on(Ladder.of(copy temperatures))
+  Tuner.on(Ladder.of(copy temperatures), first_round_steps)
 }
 
-fn Tuner.on(take rungs: Ladder) -> Tuner {
-  Tuner { placement: Placement.new(rungs.size()), trips: Trips.new(rungs.size()), ladder: rungs }
+fn Tuner.on(take rungs: Ladder, first_round_steps: RoundLength) -> Tuner {
+  Tuner {
+    placement: Placement.new(rungs.size()),
+    trips: Trips.new(rungs.size()),
+    tally: Tally.new(rungs.size() - 1, first_round_steps),
+    ladder: rungs,
+  }
 }
 
 // The number of copies, which is also the number of rungs.
@@ -118,6 +140,8 @@ pub fn Tuner.round_trips_of(self, copy_id: Int) -> Size {
   @trips.made_by(copy_id)
 }
 
+pub fn Tuner.rounds_finished(self) -> Size { @tally.rounds_finished }
+
 // How many random numbers `step` takes. It's the same at every step.
 pub fn Tuner.draws_per_step(self) -> Size { @copies() / 2 }
 
@@ -137,8 +161,10 @@ pub fn Tuner.step(edit self, energies: [F64], draws: [F64]) -> List<Swap> fails 
   @check_report(energies, draws)
   chances = @swap_chances(energies)
   swaps = @placement.swap_across(choose_gaps(chances, draws, @steps))
-  @trips.observe(coldest: @placement.holders[0], hottest: @placement.holders[@placement.size() - 1])
+  ended_trip = @trips.observe(coldest: @copy_at(0), hottest: @copy_at(@copies() - 1))
+  @tally.record(chances, ended_trip)
   @steps += 1
+  if @tally.finish_if_due(@ladder) is some(round) { @last_round = round }
   swaps
 }
 

@@ -75,3 +75,53 @@ test "one gap that never swaps stops all round trips" {
 
   expect tuner.round_trips() == 0
 }
+
+// Takes steps in which each rung has the same energy, whichever copy holds it.
+fn Tuner.run_with_rung_energies(edit self, steps: Int, by_rung: [F64]) {
+  for _ in 0..steps {
+    energies = List.filled_by(@copies(), copy_id => by_rung[@rung_of(copy_id)])
+    _ = @step(energies, List.filled(@draws_per_step(), 0.5))
+  }
+}
+
+fn Tuner.finished_round(self) -> Round { @last_round else panic("no round has finished") }
+
+test "each round is twice as long as the one before" {
+  var tuner = Tuner.new(1.0, 16.0, 3, first_round_steps: 3)
+  for index, length in [3, 6, 12, 24] {
+    tuner.run_with_rung_energies(length - 1, [0.0; 3])
+    expect tuner.rounds_finished() == index
+    tuner.run_with_rung_energies(1, [0.0; 3])
+    expect tuner.rounds_finished() == index + 1
+    expect tuner.finished_round().number == index + 1 and tuner.finished_round().steps == length
+  }
+}
+
+test "the first round has 16 steps by default" {
+  var tuner = Tuner.new(1.0, 16.0, 3)
+  tuner.run_with_rung_energies(15, [0.0; 3])
+  expect tuner.last_round is none
+  tuner.run_with_rung_energies(1, [0.0; 3])
+  expect tuner.finished_round().steps == 16
+}
+
+test "a round has each gap's mean chance of a rejection, and nothing from earlier rounds" {
+  var tuner = Tuner.from_temperatures([1.0, 2.0, 4.0], first_round_steps: 2)
+  tuner.run_with_rung_energies(1, [0.0, 2.0, 2.0])
+  tuner.run_with_rung_energies(1, [0.0, 0.0, F64.infinity()])
+  first = tuner.finished_round()
+  expect first.temperatures() == [1.0, 2.0, 4.0]
+  expect first.rejection_rates[0].is_near((1.0 - F64(-1).exp()) / 2.0, 1e-15)
+  expect first.rejection_rates[1] == 0.5
+
+  tuner.run_with_rung_energies(4, [0.0; 3])
+  expect tuner.finished_round().rejection_rates == [0.0, 0.0]
+}
+
+test "a round counts the trips that end in it" {
+  var tuner = Tuner.new(1.0, 16.0, 3)
+  tuner.run_with_rung_energies(16, [0.0; 3])
+  first = tuner.finished_round().round_trips
+  tuner.run_with_rung_energies(32, [0.0; 3])
+  expect tuner.finished_round().round_trips == 16 and tuner.round_trips() == first + 16
+}

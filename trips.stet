@@ -28,18 +28,21 @@ pub fn Trips.made_by(self, copy_id: Size) -> Size {
   @travelers[copy_id].trips
 }
 
-// Takes note of the copies that are on the two ends of the ladder after a step.
-pub fn Trips.observe(edit self, coldest: Size, hottest: Size) {
+// Takes note of the copies that are on the two ends of the ladder after a step. Returns whether
+// the hottest has just ended a trip.
+pub fn Trips.observe(edit self, coldest: Size, hottest: Size) -> Bool {
   require coldest < @copies() and hottest < @copies()
 
   claim @copies() == (old self).copies()
-  claim old @total <= @total <= old @total + 1
+  claim @total == old @total + if result { 1 } else { 0 }
 
   if @travelers[coldest].leg is :going_down { @travelers[coldest].leg = :going_up }
-  if @travelers[hottest].leg is :going_up {
+  ended_trip = @travelers[hottest].leg is :going_up
+  if ended_trip {
     @travelers[hottest].trips += 1
     @total += 1
   }
 
   @travelers[hottest].leg = :going_down
+  ended_trip
 }

@@ -1,0 +1,72 @@
+// Measures the ladder in rounds. Each round is twice as long as the one before, so the early ones
+// move the rungs quickly, and the later ones place them precisely.
+
+import ./ladder { Ladder }
+
+pub type RoundLength = Int where it >= 1
+
+// What was measured in one finished round.
+pub type Round {
+  // The first round is number 1.
+  pub readonly number: Size,
+  pub readonly steps: Size,
+  // The share of swaps that each gap rejects, from 0 to 1, coldest first.
+  pub readonly rejection_rates: List<F64>,
+  // The round trips that ended in this round.
+  pub readonly round_trips: Size,
+  ladder: Ladder,
+}
+  claim @rejection_rates.size == @ladder.size() - 1
+
+// The temperatures that the round ran at, coldest first.
+pub fn Round.temperatures(self) -> [F64] { @ladder.temperatures }
+
+// The running totals of the round that's under way.
+pub type Tally {
+  pub readonly rounds_finished: Size = 0,
+  pub readonly length: RoundLength,
+  pub readonly steps: Size = 0,
+  round_trips: Size = 0,
+  rejections: List<F64>,
+}
+
+pub fn Tally.new(gaps: Size, length: RoundLength) -> Tally {
+  Tally { length, rejections: List.filled(gaps, 0.0) }
+}
+
+pub fn Tally.gaps(self) -> Size { @rejections.size }
+
+// Adds one step. This counts the chance of a rejection and not whether one happened, and does so
+// for the gaps that had no turn too. The mean is the same, with far less noise.
+pub fn Tally.record(edit self, swap_chances: [F64], ended_trip: Bool) {
+  require swap_chances.size == @gaps()
+
+  for gap, chance in swap_chances { @rejections[gap] += 1.0 - chance }
+  if ended_trip { @round_trips += 1 }
+  @steps += 1
+}
+
+// If the round is over, returns what it measured and starts the next. Nothing is carried over,
+// since the old totals describe rungs that are about to move.
+pub fn Tally.finish_if_due(edit self, measured: Ladder) -> Round? {
+  require measured.size() == @gaps() + 1
+
+  claim @gaps() == (old self).gaps()
+  claim (result is not none) == (old @steps >= old @length)
+  claim if result is some(round) {
+    round.rejection_rates.size == @gaps() and @steps == 0 and @length == 2 * round.steps
+  }
+
+  if @steps < @length { return none }
+  @rounds_finished += 1
+  round = Round {
+    number: @rounds_finished,
+    steps: @steps,
+    rejection_rates: @rejections.map(total => total / F64(@steps)),
+    round_trips: @round_trips,
+    ladder: measured,
+  }
+
+  self = Tally { ..Tally.new(@gaps(), 2 * @steps), rounds_finished: @rounds_finished }
+  round
+}
