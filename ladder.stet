@@ -55,7 +55,7 @@ pub fn Ladder.geometric(coldest: F64, hottest: F64, size: Int) -> Ladder fails L
   if coldest.is_nan() or coldest <= 0.0 { fail :not_positive(0) }
   if hottest.is_nan() or hottest <= 0.0 { fail :not_positive(size - 1) }
   if hottest <= coldest { fail :not_rising(size - 1) }
-  Ladder.of([coldest, hottest]).respaced([1.0], size)
+  Ladder.of([coldest, hottest]).respaced([1.0], size) else fail :too_crowded
 }
 
 pub fn Ladder.size(self) -> Size { @temperatures.size }
@@ -66,17 +66,17 @@ pub fn Ladder.hottest(self) -> F64 { @temperatures[@temperatures.size - 1] }
 
 // Returns a ladder of `size` rungs between the same two ends, on which every gap should reject as
 // many swaps as every other. `rejection_rates` has the rate that each of this ladder's gaps had.
+// Returns none if there's no room for that many floats where the rungs should go.
 //
 // The rates of narrow gaps add up like distances, so this lays them end to end, cuts that line into
 // equal parts, and looks up the temperature at each cut.
-pub fn Ladder.respaced(self, rejection_rates: [F64], size: Int) -> Ladder fails LadderError {
-  require rejection_rates.size == @size() - 1
+pub fn Ladder.respaced(self, rejection_rates: [F64], size: Int) -> Ladder? {
+  require rejection_rates.size == @size() - 1 and size >= 2
 
-  claim if succeeds {
-    result.size() == size and result.coldest() == @coldest() and result.hottest() == @hottest()
+  claim if result is some(new) {
+    new.size() == size and new.coldest() == @coldest() and new.hottest() == @hottest()
   }
 
-  if size < 2 { fail :too_few_rungs }
   distances = rung_distances(rejection_rates)
   total = distances[distances.size - 1]
   var temperatures: List<F64> = [@coldest()]
@@ -87,7 +87,7 @@ pub fn Ladder.respaced(self, rejection_rates: [F64], size: Int) -> Ladder fails 
   temperatures.push(@hottest())
 
   // Rounding can make two rungs meet, so the order is checked and never assumed.
-  Ladder.of(temperatures) catch _ { fail :too_crowded }
+  Ladder.of(temperatures) catch _ { return none }
 }
 
 // Returns how far each rung is from the coldest, which is the sum of the rejection rates below it.

@@ -60,30 +60,34 @@ test "a geometric ladder refuses bad ends and sizes" {
 test "rungs that can't be told apart are refused" {
   expect Ladder.geometric(1.0, 1.0 + F64.epsilon(), 2) succeeds
   expect Ladder.geometric(1.0, 1.0 + F64.epsilon(), 3) fails :too_crowded
+  expect Ladder.of([1.0, 1.0 + F64.epsilon(), 2.0]).respaced([1.0, 0.0], 3) is none
+}
+
+fn Ladder.must_respace(self, rates: [F64], size: Int) -> Ladder {
+  @respaced(rates, size) else panic("there should be room")
 }
 
 test "rungs move toward the gap that rejects the most" {
   ladder = Ladder.of([1.0, 2.0, 16.0])
-  expect ladder.respaced([0.25, 0.75], 3).is_near([1.0, 4.0, 16.0])
-  expect Ladder.of([1.0, 8.0, 9.0]).respaced([0.75, 0.25], 3).is_near([1.0, 4.0, 9.0])
+  expect ladder.must_respace([0.25, 0.75], 3).is_near([1.0, 4.0, 16.0])
+  expect Ladder.of([1.0, 8.0, 9.0]).must_respace([0.75, 0.25], 3).is_near([1.0, 4.0, 9.0])
 }
 
 test "rungs leave the gaps that reject nothing" {
   ladder = Ladder.of([1.0, 2.0, 16.0, 17.0])
-  expect ladder.respaced([0.0, 0.9, 0.0], 4).is_near([1.0, 4.0, 8.0, 17.0])
+  expect ladder.must_respace([0.0, 0.9, 0.0], 4).is_near([1.0, 4.0, 8.0, 17.0])
 }
 
 test "a ladder whose rejections are even stays as it is" {
   ladder = Ladder.of([1.0, 2.0, 16.0, 17.0, F64.infinity()])
   rate = each(0.0, 0.3, 1.0)
-  expect ladder.respaced([rate; 4], 5).is_near(ladder.temperatures)
+  expect ladder.must_respace([rate; 4], 5).is_near(ladder.temperatures)
 }
 
 test "respacing can add rungs or drop them" {
   ladder = Ladder.of([1.0, 2.0, 16.0])
-  expect ladder.respaced([0.25, 0.75], 5).is_near([1.0, 2.0, 4.0, 8.0, 16.0])
-  expect ladder.respaced([0.25, 0.75], 2).temperatures == [1.0, 16.0]
-  expect ladder.respaced([0.25, 0.75], 1) fails :too_few_rungs
+  expect ladder.must_respace([0.25, 0.75], 5).is_near([1.0, 2.0, 4.0, 8.0, 16.0])
+  expect ladder.must_respace([0.25, 0.75], 2).temperatures == [1.0, 16.0]
 }
 
 type Percent = Int where 0 <= it <= 100
@@ -114,7 +118,7 @@ test "each new gap gets an equal share of the rejections" (gaps: Gaps, size: Run
   rates = gaps.map(gap => F64(gap.rejected) / 100.0)
   share = F64(gaps.sum(gap => gap.rejected)) / 100.0 / F64(size - 1)
 
-  respaced = ladder.respaced(rates, size).temperatures
+  respaced = ladder.must_respace(rates, size).temperatures
   for gap in 0..size - 1 {
     expect rejections_between(ladder, rates, respaced[gap], respaced[gap + 1]).is_near(share, 1e-9)
   }

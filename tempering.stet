@@ -147,7 +147,8 @@ pub fn Tuner.draws_per_step(self) -> Size { @copies() / 2 }
 
 // Takes each copy's energy, in the order of the copies and not of the rungs, and `draws_per_step()`
 // fresh uniform random numbers from 0 to 1. Lower energies are better. Makes this step's swaps, and
-// returns them.
+// returns them. A step that ends a round also respaces the ladder, so even a copy that didn't swap
+// may have a new temperature.
 pub fn Tuner.step(edit self, energies: [F64], draws: [F64]) -> List<Swap> fails ReportError {
   claim succeeds == (old self).is_valid_report(energies, draws)
   claim if fails { identical(self, old self) }
@@ -158,14 +159,30 @@ pub fn Tuner.step(edit self, energies: [F64], draws: [F64]) -> List<Swap> fails 
     }
   }
 
+  // The temperatures hold still within a round.
+  claim if @rounds_finished() == (old self).rounds_finished() {
+    identical(@temperatures(), (old self).temperatures())
+  }
+
   @check_report(energies, draws)
   chances = @swap_chances(energies)
   swaps = @placement.swap_across(choose_gaps(chances, draws, @steps))
   ended_trip = @trips.observe(coldest: @copy_at(0), hottest: @copy_at(@copies() - 1))
   @tally.record(chances, ended_trip)
   @steps += 1
-  if @tally.finish_if_due(@ladder) is some(round) { @last_round = round }
+  if @tally.finish_if_due(@ladder) is some(round) {
+    @respace(round.rejection_rates)
+    @last_round = round
+  }
+
   swaps
+}
+
+fn Tuner.respace(edit self, rejection_rates: [F64]) {
+  proved require rejection_rates.size == @copies() - 1
+
+  // If the new rungs would be too close to tell apart, the old ones serve for another round.
+  @ladder = @ladder.respaced(rejection_rates, @copies()) else return
 }
 
 fn Tuner.check_report(self, energies: [F64], draws: [F64]) fails ReportError {

@@ -125,3 +125,20 @@ test "a round counts the trips that end in it" {
   tuner.run_with_rung_energies(32, [0.0; 3])
   expect tuner.finished_round().round_trips == 16 and tuner.round_trips() == first + 16
 }
+
+test "the ladder is respaced when a round ends, and the copies keep their rungs" {
+  var tuner = Tuner.from_temperatures([1.0, 4.0, 64.0], first_round_steps: 2)
+  tuner.run_with_rung_energies(1, [0.0, 0.0, F64.infinity()])
+  expect tuner.temperatures() == [1.0, 4.0, 64.0] and tuner.holders() == [1, 0, 2]
+  tuner.run_with_rung_energies(1, [0.0, 0.0, F64.infinity()])
+  expect tuner.temperatures() == [1.0, 16.0, 64.0] and tuner.holders() == [1, 0, 2]
+}
+
+test "rungs that have no room to move stay put, and move again once they do" {
+  crowded = [1.0, 1.0 + F64.epsilon(), 4.0]
+  var tuner = Tuner.from_temperatures(crowded, first_round_steps: 1)
+  tuner.run_with_rung_energies(1, [0.0, F64.infinity(), 0.0])
+  expect tuner.rounds_finished() == 1 and tuner.temperatures() == crowded
+  tuner.run_with_rung_energies(2, [0.0, 0.0, F64.infinity()])
+  expect tuner.temperatures()[1].is_near(2.0, 1e-12)
+}

@@ -1,0 +1,33 @@
+// Landscapes whose energies can be sampled exactly at any temperature, so that the best ladder is
+// known, and only the tuner is under test.
+
+import random { Rng }
+import tempering { Round, Tuner }
+
+pub type Landscape =
+  // Energies are normal with this deviation. The best ladder has equal steps in 1 / temperature,
+  // and a step of s rejects erf(s * deviation / 2) of its swaps.
+  | normal(deviation: F64)
+  // Like `normal(3.0)`, but it melts at temperature 1, where its energy jumps by this much.
+  | melting(latent_heat: F64)
+
+fn Landscape.sample(self, temperature: F64, edit rng: Rng) -> F64 {
+  match self {
+    :normal(deviation) => deviation * (rng.normal() - deviation / temperature)
+    :melting(latent_heat) => {
+      is_molten = rng.chance(1.0 / (1.0 + (latent_heat * (1.0 / temperature - 1.0)).exp()))
+      3.0 * (rng.normal() - 3.0 / temperature) + if is_molten { latent_heat } else { 0.0 }
+    }
+  }
+}
+
+// Runs until that many more rounds have finished, and returns the last.
+pub fn Landscape.run(self, edit tuner: Tuner, rounds: Int, edit rng: Rng) -> Round {
+  goal = tuner.rounds_finished() + rounds
+  while tuner.rounds_finished() < goal {
+    energies = List.filled_by(tuner.copies(), id => @sample(tuner.temperature_of(id), edit rng))
+    _ = tuner.step(energies, List.filled_by(tuner.draws_per_step(), _ => rng.float()))
+  }
+
+  tuner.last_round else panic("a round has just finished")
+}
