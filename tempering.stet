@@ -48,6 +48,7 @@ pub type Tuner {
   pub readonly steps: Size = 0,
   // What the latest finished round measured, or none during the first.
   pub readonly last_round: Round? = none,
+  pub readonly is_frozen: Bool = false,
 }
   claim @placement.size() == @ladder.size() and @trips.copies() == @ladder.size()
   claim @tally.gaps() == @ladder.size() - 1
@@ -57,6 +58,13 @@ pub type Tuner {
     @copies() == (old self).copies()
       and @temperatures()[0] == (old self).temperatures()[0]
       and @temperatures().last() == (old self).temperatures().last()
+  }
+
+  // Freezing is for good, and nothing changes a frozen ladder.
+  claim every pub method {
+    if old @is_frozen {
+      @is_frozen and identical(@temperatures(), (old self).temperatures())
+    }
   }
 
 // Starts with the same ratio between each temperature and the next. `hottest` may be infinite.
@@ -147,8 +155,8 @@ pub fn Tuner.draws_per_step(self) -> Size { @copies() / 2 }
 
 // Takes each copy's energy, in the order of the copies and not of the rungs, and `draws_per_step()`
 // fresh uniform random numbers from 0 to 1. Lower energies are better. Makes this step's swaps, and
-// returns them. A step that ends a round also respaces the ladder, so even a copy that didn't swap
-// may have a new temperature.
+// returns them. A step that ends a round also respaces the ladder, unless it's frozen, so even a
+// copy that didn't swap may have a new temperature.
 pub fn Tuner.step(edit self, energies: [F64], draws: [F64]) -> List<Swap> fails ReportError {
   claim succeeds == (old self).is_valid_report(energies, draws)
   claim if fails { identical(self, old self) }
@@ -171,7 +179,7 @@ pub fn Tuner.step(edit self, energies: [F64], draws: [F64]) -> List<Swap> fails 
   @tally.record(chances, ended_trip)
   @steps += 1
   if @tally.finish_if_due(@ladder) is some(round) {
-    @respace(round.rejection_rates)
+    if not @is_frozen { @respace(round.rejection_rates) }
     @last_round = round
   }
 
@@ -183,6 +191,14 @@ fn Tuner.respace(edit self, rejection_rates: [F64]) {
 
   // If the new rungs would be too close to tell apart, the old ones serve for another round.
   @ladder = @ladder.respaced(rejection_rates, @copies()) else return
+}
+
+// Keeps the temperatures as they are from now on. Swaps, round trips and the measuring of rounds
+// all carry on. Freeze before you collect samples, since moving rungs would bias them.
+pub fn Tuner.freeze(edit self) {
+  claim identical(self, Tuner { ..old self, is_frozen: true })
+
+  @is_frozen = true
 }
 
 fn Tuner.check_report(self, energies: [F64], draws: [F64]) fails ReportError {

@@ -142,3 +142,19 @@ test "rungs that have no room to move stay put, and move again once they do" {
   tuner.run_with_rung_energies(2, [0.0, 0.0, F64.infinity()])
   expect tuner.temperatures()[1].is_near(2.0, 1e-12)
 }
+
+test "a frozen ladder stays as it is, even on the last step of a round" {
+  var tuner = Tuner.from_temperatures([1.0, 4.0, 64.0], first_round_steps: 2)
+  tuner.run_with_rung_energies(each(0, 1), [0.0, 0.0, F64.infinity()])
+  expect not tuner.is_frozen
+  tuner.freeze()
+  tuner.run_with_rung_energies(20, [0.0, 0.0, F64.infinity()])
+  expect tuner.is_frozen and tuner.temperatures() == [1.0, 4.0, 64.0]
+}
+
+test "a frozen ladder is still measured, and its copies still travel" {
+  var tuner = Tuner.new(1.0, 16.0, 3)
+  tuner.freeze()
+  tuner.run_with_rung_energies(48, [0.0; 3])
+  expect tuner.rounds_finished() == 2 and tuner.finished_round().round_trips == 16
+}
