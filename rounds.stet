@@ -1,7 +1,8 @@
 // Measures the ladder in rounds. Each round is twice as long as the one before, so the early ones
 // move the rungs quickly, and the later ones place them precisely.
 
-import ./ladder { Ladder }
+import ./advice { Advice }
+import ./ladder { Ladder, LadderError }
 
 pub type RoundLength = Int where it >= 1
 
@@ -20,6 +21,24 @@ pub type Round {
 
 // The temperatures that the round ran at, coldest first.
 pub fn Round.temperatures(self) -> [F64] { @ladder.temperatures }
+
+// How many copies are worth running between these two ends.
+pub fn Round.advice(self) -> Advice { advice.from_rejection_rates(@rejection_rates) }
+
+// Returns temperatures for any number of copies between the same two ends, spaced by what this
+// round measured. To act on the advice, start a new Tuner from them.
+pub fn Round.temperatures_for(self, copies: Int) -> List<F64> fails LadderError {
+  claim if succeeds {
+    ladder.is_ladder(result)
+      and result.size == copies
+      and result.first() == @temperatures().first()
+      and result.last() == @temperatures().last()
+  }
+
+  if copies < 2 { fail :too_few_rungs }
+  resized = @ladder.respaced(@rejection_rates, copies) else fail :too_crowded
+  resized.temperatures
+}
 
 // The running totals of the round that's under way.
 pub type Tally {

@@ -6,6 +6,7 @@
 
 pub module
 
+import ./advice
 import ./ladder { Ladder }
 import ./metropolis { Contender }
 import ./placement { Placement }
@@ -14,6 +15,7 @@ import ./trips { Trips }
 
 must only panic explicitly
 
+pub type Advice = advice.Advice
 pub type LadderError = ladder.LadderError
 pub type Round = rounds.Round
 pub type RoundLength = rounds.RoundLength

@@ -158,3 +158,18 @@ test "a frozen ladder is still measured, and its copies still travel" {
   tuner.run_with_rung_energies(48, [0.0; 3])
   expect tuner.rounds_finished() == 2 and tuner.finished_round().round_trips == 16
 }
+
+test "a round suggests temperatures for another number of copies" {
+  var tuner = Tuner.from_temperatures([1.0, 4.0, 64.0])
+  tuner.run_with_rung_energies(16, [0.0, 0.0, F64.infinity()])
+  round = tuner.finished_round()
+  expect round.temperatures_for(3) == tuner.temperatures()
+  expect round.temperatures_for(5).map(each => each.round_to(9)) == [1.0, 8.0, 16.0, 32.0, 64.0]
+  expect round.temperatures_for(each(1, 0, -1)) fails :too_few_rungs
+}
+
+test "a round won't suggest temperatures that can't be told apart" {
+  var tuner = Tuner.from_temperatures([1.0, 1.0 + F64.epsilon()])
+  tuner.run_with_rung_energies(16, [0.0, 0.0])
+  expect tuner.finished_round().temperatures_for(3) fails :too_crowded
+}

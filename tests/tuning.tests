@@ -38,3 +38,25 @@ test "tuning closes the gap at a phase change, which no state could cross before
   expect last.round_trips > 150
   expect last.rejection_rates.all(rate => rate.is_near(last.rejection_rates[0], 0.1))
 }
+
+test "following the advice settles on the same count, from too few copies or too many" {
+  var rng = random.new(1), tuner = Tuner.new(0.1, 100.0, each(2, 4, 60))
+  landscape = Landscape.normal(1.0)
+  var round = landscape.run(edit tuner, 7, edit rng)
+  for _ in 0..5 {
+    tuner = Tuner.from_temperatures(round.temperatures_for(round.advice().copies()))
+    round = landscape.run(edit tuner, 7, edit rng)
+  }
+
+  // With 11 copies, each gap rejects erf(1/2), or 52%.
+  expect round.advice() is :about(11 | 12)
+}
+
+fn trips_per_copy(copies: Int) -> F64 {
+  var rng = random.new(1), tuner = Tuner.new(0.1, 100.0, copies)
+  F64(Landscape.normal(1.0).run(edit tuner, 10, edit rng).round_trips) / F64(copies)
+}
+
+test "each copy makes more round trips at the advised count than at half or twice that" {
+  expect trips_per_copy(11) > 1.3 * trips_per_copy(each(5, 22))
+}
