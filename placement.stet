@@ -15,8 +15,6 @@ pub type Placement {
 // came down.
 pub data Swap { gap: Size, heated: Size, cooled: Size }
 
-pub fn Swap.involves(self, copy_id: Int) -> Bool { @heated == copy_id or @cooled == copy_id }
-
 // Each copy starts on the rung with its own number.
 pub fn Placement.new(size: Size) -> Placement {
   claim result.size() == size
@@ -60,6 +58,8 @@ fn Placement.swap(edit self, gap: Size) -> Swap {
   Swap { gap, heated, cooled }
 }
 
+spec fn Swap.involves(self, copy_id: Int) -> Bool { @heated == copy_id or @cooled == copy_id }
+
 // Whether `swaps` is the whole story of how one placement became the other.
 pub spec fn are_the_moves(swaps: [Swap], before: Placement, after: Placement) -> Bool {
   before.size() == after.size()
@@ -78,7 +78,7 @@ spec fn trades_neighbors(swap: Swap, before: Placement, after: Placement) -> Boo
     and after.holders[swap.gap + 1] == swap.heated
 }
 
-pub spec fn no_copy_swaps_twice(swaps: [Swap]) -> Bool {
+spec fn no_copy_swaps_twice(swaps: [Swap]) -> Bool {
   every later, swap in swaps {
     every earlier in 0..later {
       not swaps[earlier].involves(swap.heated) and not swaps[earlier].involves(swap.cooled)

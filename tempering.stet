@@ -169,6 +169,18 @@ pub fn Tuner.step(edit self, energies: [F64], draws: [F64]) -> List<Swap> fails 
     }
   }
 
+  // The same moves, as a caller sees them. No copy ever goes further than the next rung.
+  claim if succeeds {
+    every swap in result {
+      (old self).rung_of(swap.heated) == swap.gap
+        and @rung_of(swap.heated) == swap.gap + 1
+        and (old self).rung_of(swap.cooled) == swap.gap + 1
+        and @rung_of(swap.cooled) == swap.gap
+    }
+  }
+
+  claim every copy_id in 0..@copies() { -1 <= @rung_of(copy_id) - (old self).rung_of(copy_id) <= 1 }
+
   // The temperatures hold still within a round.
   claim if @rounds_finished() == (old self).rounds_finished() {
     identical(@temperatures(), (old self).temperatures())
@@ -234,6 +246,12 @@ fn choose_gaps(chances: [F64], draws: [F64], step: Size) -> List<Bool> {
   List.filled_by(chances.size, gap => {
     gap % 2 == step % 2 and metropolis.is_accepted(chances[gap], draws[gap / 2])
   })
+}
+
+// Each copy holds exactly one rung, and each rung has exactly one copy.
+pub proof fn copies_and_rungs_pair_up(tuner: Tuner) {
+  claim every copy_id in 0..tuner.copies() { tuner.copy_at(tuner.rung_of(copy_id)) == copy_id }
+  claim every rung in 0..tuner.copies() { tuner.rung_of(tuner.copy_at(rung)) == rung }
 }
 
 // The claims above are written in terms of these definitions.
