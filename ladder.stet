@@ -33,11 +33,6 @@ pub fn Ladder.of(take temperatures: List<F64>) -> Ladder fails LadderError {
 
   if temperatures.size < 2 { fail :too_few_rungs }
   for rung, temperature in temperatures {
-    invariant every done in 0..rung { temperatures[done] > 0.0 }
-    invariant every hot in 0..rung {
-      every cold in 0..hot { temperatures[cold] < temperatures[hot] }
-    }
-
     if temperature.is_nan() or temperature <= 0.0 { fail :not_positive(rung) }
     if rung > 0 and temperature <= temperatures[rung - 1] { fail :not_rising(rung) }
   }

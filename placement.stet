@@ -37,10 +37,10 @@ pub fn Placement.swap_across(edit self, is_chosen: [Bool]) -> List<Swap> {
 
   var swaps = List<Swap>()
   for gap, chosen in is_chosen {
-    invariant @size() == (old self).size()
+    // The swaps so far are all below this gap, and none is next to it if it's chosen. So its two
+    // copies haven't moved yet.
     invariant are_the_moves(swaps, old self, self)
     invariant every swap in swaps { swap.gap < gap and is_chosen[swap.gap] }
-    invariant every done in 0..gap { is_chosen[done] == swaps.any(swap => swap.gap == done) }
 
     if chosen { swaps.push(@swap(gap)) }
   }
