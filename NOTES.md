@@ -14,3 +14,13 @@
 5. Once I freeze the tuning, no report ever changes the ladder.
 6. Swaps don't bias my search: on a frozen ladder, each rung still samples its own temperature.
 7. A report that's refused changes nothing.
+
+## Other rules that a user would notice
+- Copy `i` starts on rung `i`. Gap `g` lies between rungs `g` and `g + 1`, and the even gaps have the first turn. So with two copies, every second step has no swap.
+- A step always takes `copies / 2` random numbers, rounded down. Gap `g` uses number `g / 2`, so the last is sometimes unused.
+- A swap is made if its random number is below its chance. A certain swap is made even if the number is exactly 1. Equal energies always swap, even infinite ones.
+- A copy's first round trip starts when it's first on the hottest rung. Trips carry on through respacing and freezing, and count toward the round that they end in.
+- Respacing uses only the round that has just ended, and comes after that step's swaps. Copies keep their rungs. A round with no rejections leaves the ladder as it is.
+- New rungs are interpolated in the logarithm of the temperature. Next to an infinite temperature, they're interpolated in its inverse, in the starting ladder too.
+- Freezing in the middle of a round keeps the ladder that's in use. Rounds go on doubling afterward, so `last_round` changes less and less often.
+- The advice is twice the sum of the rejection rates, rounded, plus one, and never under 2. It's `at_least` if any rate is over 75%.

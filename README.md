@@ -1,2 +1,85 @@
 # tempering
 Spaces the temperatures of parallel random searches from their observed swap rates, closing the gaps that stop states from traveling between hot and cold.
+
+Parallel tempering runs copies of a random search at several temperatures and swaps neighbors, so that bold exploration can feed careful refinement. You run the copies, report their energies and supply random numbers. This package decides the swaps, counts round trips, respaces the ladder until every gap rejects about as many swaps as every other, and advises how many copies to run. It uses no clock, files or randomness of its own.
+
+## Using it
+Add this folder to your project with `stet add DIR local/tempering`. This program samples a double well whose barrier a cold copy would never cross alone:
+
+```stet
+import random
+import local/tempering { Tuner }
+
+fn energy(x: F64) -> F64 { 20.0 * (x * x - 1.0).powi(2) }
+
+fn main() {
+  var tuner = Tuner.new(coldest: 0.1, hottest: 50.0, copies: 5)
+  var rng = random.new(1), states = List.filled(tuner.copies(), 1.0)
+  var samples = List<F64>()
+
+  while samples.size < 100_000 {
+    // Run each copy for a while at the temperature that it has now.
+    for copy_id in 0..tuner.copies() {
+      proposal = states[copy_id] + 0.3 * rng.normal()
+      gain = energy(states[copy_id]) - energy(proposal)
+      if rng.float() < (gain / tuner.temperature_of(copy_id)).exp() { states[copy_id] = proposal }
+    }
+
+    // Report the energies. Swaps trade temperatures, so the states stay where they are.
+    draws = List.filled_by(tuner.draws_per_step(), _ => rng.float())
+    _ = tuner.step(states.map(energy), draws)
+
+    // Only collect samples once the ladder has stopped moving.
+    if tuner.rounds_finished() == 10 { tuner.freeze() }
+    if tuner.is_frozen { samples.push(states[tuner.copy_at(0)]) }
+  }
+
+  Console.print("{samples.count(x => x < 0.0) / 1000}% of the cold samples are in the left well")
+  Console.print("{tuner.round_trips()} round trips")
+  if tuner.last_round is some(round) { Console.print("worth running: {round.advice()}") }
+}
+```
+
+Copies and rungs are numbered from 0, and rung 0 is the coldest. Lower energies are better, so negate a score that you maximize. An energy may be infinite, for a forbidden state, and so may the hottest temperature.
+
+| On a `Tuner` | What it does |
+|-|-|
+| `new(coldest, hottest, copies)` | Starts with equal ratios between the rungs. |
+| `from_temperatures(list)` | Starts from your own ladder, such as one that an earlier run tuned. |
+| `step(energies, draws)` | Takes each copy's energy and `draws_per_step()` uniform numbers from 0 to 1. Makes the swaps, and returns them. |
+| `temperature_of(copy_id)` | Where a copy should search now. Ask after every step, since respacing changes it too. |
+| `temperatures()`, `rung_of(copy_id)`, `copy_at(rung)` | The ladder, and who's where. |
+| `round_trips()`, `round_trips_of(copy_id)` | Trips from the hottest rung to the coldest and back. |
+| `rounds_finished()`, `last_round` | How far tuning has come, and what the latest round measured. |
+| `freeze()` | Stops respacing for good. Swaps and measuring carry on. |
+
+The first round has 16 steps, or the `first_round_steps` that you pass to either constructor, and each later one is twice as long. The ladder is respaced as each ends. It's tuned once a round's `rejection_rates` are about equal, which typically takes 6 to 10 rounds.
+
+| On a `Round` | What it gives |
+|-|-|
+| `number`, `steps`, `temperatures()` | Which round it was, and the ladder that it ran on. |
+| `rejection_rates`, `round_trips` | What it measured. |
+| `advice()` | `:about(n)` copies, at which each gap would reject half of its swaps. That gives close to the most round trips for each copy. It's `:at_least(n)` if some gap was too wide to measure: tune for longer, or if the rates are already even, run `n` copies and ask again. |
+| `temperatures_for(copies)` | A tuned ladder of another size, to pass to `Tuner.from_temperatures`. |
+
+A step's time is linear in the copies, at 10 to 20 ns each, measured with 32 copies up to a million. The method is that of Syed, Bouchard-Côté, Deligiannidis and Doucet, "Non-reversible parallel tempering" (2022).
+
+demo/main.stet searches for a short tour of 25 towns, and prints how a badly guessed ladder evens out. Build it with `stet build demo/main.stet -o tmp/demo`, and run `tmp/demo`.
+
+## What's proved
+- The temperatures are always positive and strictly ordered. For a respacing, that holds because the new ladder is checked on every call, and the old one is kept if rounding made two rungs meet.
+- The coldest and hottest temperatures are the ones that you gave, and never move.
+- Every copy holds exactly one rung, and every rung has exactly one copy.
+- In a step, a copy joins at most one swap, with its neighbor. The swaps that are returned are exactly the moves that were made.
+- Even and odd gaps take turns, and a gap swaps exactly when it's its turn and the swap rule accepts it. That rule always accepts a hotter state whose energy is no higher. Its chance for a worse state is only tested.
+- Once the tuner is frozen, it stays frozen, and no call changes the ladder. Before that, the ladder only changes when a round ends.
+- A report is refused exactly when it has the wrong number of energies or draws, a NaN, or a draw outside 0 to 1. A refused report changes nothing.
+
+## What's only tested
+- Swaps don't bias the search. That's checked by detailed balance, and by comparing each rung's samples with its exact distribution.
+- Rejection rates, round lengths and round trips agree with a plain model.
+- Respacing evens out the rejections, on landscapes whose best ladder is known and on one with a phase change.
+- The advice settles on the same count from too few copies or too many, and beats half or twice that count.
+- Rejection rates stay between 0 and 1 for any energies. The advice relies on that.
+
+A copy or a rung that doesn't exist, or a first round of no steps, is checked at run time, and panics.
