@@ -10,6 +10,16 @@ pub type Landscape =
   | normal(deviation: F64)
   // Like `normal(3.0)`, but it melts at temperature 1, where its energy jumps by this much.
   | melting(latent_heat: F64)
+  | posterior(Posterior)
+
+// A normal posterior under a normal prior that's `width` times as wide, at a temperature of `unit`.
+pub data Posterior { width: F64, parameters: Int = 5, unit: F64 = 1.0 }
+
+fn Posterior.sample(self, temperature: F64, edit rng: Rng) -> F64 {
+  var squares = 0.0
+  for _ in 0..@parameters { squares += rng.normal().powi(2) }
+  0.5 * squares / (1.0 / temperature + 1.0 / (@unit * @width.powi(2)))
+}
 
 fn Landscape.sample(self, temperature: F64, edit rng: Rng) -> F64 {
   match self {
@@ -18,6 +28,7 @@ fn Landscape.sample(self, temperature: F64, edit rng: Rng) -> F64 {
       is_molten = rng.chance(1.0 / (1.0 + (latent_heat * (1.0 / temperature - 1.0)).exp()))
       3.0 * (rng.normal() - 3.0 / temperature) + if is_molten { latent_heat } else { 0.0 }
     }
+    :posterior(posterior) => posterior.sample(temperature, edit rng)
   }
 }
 
