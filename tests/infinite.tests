@@ -42,3 +42,53 @@ test "a frozen ladder stays put, and still suggests temperatures that close the 
   var tuner = Tuner.from_temperatures(fourth.temperatures_for(48))
   expect worst_rate(landscape.run(edit tuner, 5, edit rng)) <= 0.75
 }
+
+type Parameters = Int where 1 <= it <= 5
+type WidthExponent = Int where 1 <= it <= 8
+type UnitExponent = Int where -250 <= it <= 250
+
+// A posterior of any width, in any units, and with any constant added to its energies.
+data Search { parameters: Parameters, width: WidthExponent, unit: UnitExponent, shift: i32 }
+
+fn Search.coldest(self) -> F64 { F64(10).powi(@unit) }
+
+// The finite hottest temperature of a user who knows the scale of the energies.
+fn Search.well_chosen_hottest(self) -> F64 { 10.0 * @coldest() * F64(100).powi(@width) }
+
+// About as many copies as are worth running.
+fn Search.copies(self) -> Int { 4 + @width * (2 + @parameters) }
+
+fn Search.run(self, take start: Tuner, rounds: Int, seed: u32) -> Round {
+  var tuner = start, rng = random.new(seed)
+  posterior = Posterior {
+    width: F64(10).powi(@width),
+    parameters: @parameters,
+    unit: @coldest(),
+    lowest: F64(@shift) * @coldest(),
+  }
+
+  Landscape.posterior(posterior).run(edit tuner, rounds, edit rng)
+}
+
+fn Search.worst_rate_in_round_6(self, hottest: F64, seed: u32) -> F64 {
+  worst_rate(@run(Tuner.new(@coldest(), hottest, @copies()), 6, seed))
+}
+
+test "a ladder to infinity tunes as quickly as a finite one" (search: Search, seed: u32) {
+  finite = search.worst_rate_in_round_6(search.well_chosen_hottest(), seed)
+  expect search.worst_rate_in_round_6(infinity, seed) <= finite + 0.15
+}
+
+// Starts from the temperatures that the two ends alone suggest for a full set of copies, and
+// measures them as they are. With one parameter, the energies are so spread out that no one scale
+// fits them, and it takes some tuning to match a hottest temperature that was chosen by hand.
+fn Search.worst_suggested_rate(self, hottest: F64, seed: u32) -> F64 {
+  suggested = @run(Tuner.new(@coldest(), hottest, 2), 4, seed).temperatures_for(@copies())
+  rounds = if @parameters == 1 { 3 } else { 1 }
+  worst_rate(@run(Tuner.from_temperatures(suggested, first_round_steps: 512), rounds, seed))
+}
+
+test "suggestions up to infinity are as good as finite ones" (search: Search, seed: u32) {
+  finite = search.worst_suggested_rate(search.well_chosen_hottest(), seed)
+  expect search.worst_suggested_rate(infinity, seed) <= finite + 0.15
+}

@@ -13,12 +13,13 @@ pub type Landscape =
   | posterior(Posterior)
 
 // A normal posterior under a normal prior that's `width` times as wide, at a temperature of `unit`.
-pub data Posterior { width: F64, parameters: Int = 5, unit: F64 = 1.0 }
+// Its best state has the energy `lowest`.
+pub data Posterior { width: F64, parameters: Int = 5, unit: F64 = 1.0, lowest: F64 = 0.0 }
 
 fn Posterior.sample(self, temperature: F64, edit rng: Rng) -> F64 {
   var squares = 0.0
   for _ in 0..@parameters { squares += rng.normal().powi(2) }
-  0.5 * squares / (1.0 / temperature + 1.0 / (@unit * @width.powi(2)))
+  @lowest + 0.5 * squares / (1.0 / temperature + 1.0 / (@unit * @width.powi(2)))
 }
 
 fn Landscape.sample(self, temperature: F64, edit rng: Rng) -> F64 {
