@@ -11,6 +11,8 @@ pub type Landscape =
   // Like `normal(3.0)`, but it melts at temperature 1, where its energy jumps by this much.
   | melting(latent_heat: F64)
   | posterior(Posterior)
+  // Like that, but nine in ten of the states at an infinite temperature have this energy.
+  | mostly_forbidden(Posterior, energy: F64)
 
 // A normal posterior under a normal prior that's `width` times as wide, at a temperature of `unit`.
 // Its best state has the energy `lowest`.
@@ -30,6 +32,10 @@ fn Landscape.sample(self, temperature: F64, edit rng: Rng) -> F64 {
       3.0 * (rng.normal() - 3.0 / temperature) + if is_molten { latent_heat } else { 0.0 }
     }
     :posterior(posterior) => posterior.sample(temperature, edit rng)
+    :mostly_forbidden(posterior, energy) => {
+      is_forbidden = not temperature.is_finite() and rng.chance(0.9)
+      if is_forbidden { energy } else { posterior.sample(temperature, edit rng) }
+    }
   }
 }
 

@@ -74,7 +74,13 @@ type Action = report([F64; 5]) | freeze
 
 // The energies are any floats at all, and the first rounds are so short that they respace on noise.
 test "no report can break the ladder" (actions: List<Action>) {
-  (coldest, hottest) = each((1.0, 2.0), (5e-324, F64.max_value()), (1e300, F64.infinity()))
+  (coldest, hottest) = each(
+    (1.0, 2.0),
+    (5e-324, F64.max_value()),
+    (1e-300, F64.infinity()),
+    (1.0, F64.infinity()),
+    (1e300, F64.infinity()),
+  )
   var tuner = Tuner.new(coldest, hottest, 5, first_round_steps: 1)
   for action in actions {
     match action {
