@@ -21,6 +21,7 @@
 - A swap is made if its random number is below its chance. A certain swap is made even if the number is exactly 1. Equal energies always swap, even infinite ones.
 - A copy's first round trip starts when it's first on the hottest rung. Trips carry on through respacing and freezing, and count toward the round that they end in.
 - Respacing uses only the round that has just ended, and comes after that step's swaps. Copies keep their rungs. A round with no rejections leaves the ladder as it is.
-- New rungs are interpolated in the logarithm of the temperature. Next to an infinite temperature, they're interpolated in its inverse, in the starting ladder too.
+- New rungs are interpolated in the logarithm of the temperature. Next to an infinite temperature, that holds up to the scale of the energies, and from there on they're interpolated in its inverse. The starting ladder has no scale, so it's all in the inverse.
+- That scale is a typical amount by which the hottest copy's energy was above its neighbor's, in the swaps that the round would have rejected. It's measured on a frozen ladder too. An amount of 10^300 or more counts as a forbidden state, and is left out.
 - Freezing in the middle of a round keeps the ladder that's in use. Rounds go on doubling afterward, so `last_round` changes less and less often.
 - The advice is twice the sum of the rejection rates, rounded, plus one, and never under 2. It's `at_least` if any rate is over 75%.

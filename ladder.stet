@@ -61,11 +61,13 @@ pub fn Ladder.hottest(self) -> F64 { @temperatures[@temperatures.size - 1] }
 
 // Returns a ladder of `size` rungs between the same two ends, on which every gap should reject as
 // many swaps as every other. `rejection_rates` has the rate that each of this ladder's gaps had.
+// `top_scale` is the scale of the energies that the top gap rejected, or zero if that's unknown. It
+// only matters if the hottest rung is infinite.
 // Returns none if there's no room for that many floats where the rungs should go.
 //
 // The rates of narrow gaps add up like distances, so this lays them end to end, cuts that line into
 // equal parts, and looks up the temperature at each cut.
-pub fn Ladder.respaced(self, rejection_rates: [F64], size: Int) -> Ladder? {
+pub fn Ladder.respaced(self, rejection_rates: [F64], size: Int, top_scale: F64 = 0.0) -> Ladder? {
   require rejection_rates.size == @size() - 1 and size >= 2
 
   claim if result is some(new) {
@@ -76,7 +78,8 @@ pub fn Ladder.respaced(self, rejection_rates: [F64], size: Int) -> Ladder? {
   total = distances[distances.size - 1]
   var temperatures: List<F64> = [@coldest()]
   for rung in 1..size - 1 {
-    temperatures.push(@temperature_along(distances, total * F64(rung) / F64(size - 1)))
+    distance = total * F64(rung) / F64(size - 1)
+    temperatures.push(@temperature_along(distances, distance, top_scale))
   }
 
   temperatures.push(@hottest())
@@ -101,21 +104,35 @@ fn rung_distances(rejection_rates: [F64]) -> List<F64> {
 }
 
 // Returns the temperature at a distance that's short of the hottest rung's.
-fn Ladder.temperature_along(self, distances: [F64], distance: F64) -> F64 {
+fn Ladder.temperature_along(self, distances: [F64], distance: F64, top_scale: F64) -> F64 {
   require distances.size == @size()
 
   // This never finds a gap of no width, since that has no distance inside it.
   gap = distances[1..distances.size - 1].partition_point(start => start <= distance)
   fraction = (distance - distances[gap]) / (distances[gap + 1] - distances[gap])
-  interpolate(@temperatures[gap], @temperatures[gap + 1], fraction)
+  (cold, hot) = (@temperatures[gap], @temperatures[gap + 1])
+  if not hot.is_finite() { return interpolate_to_infinity(cold, top_scale, fraction) }
+
+  interpolate(cold, hot, fraction)
 }
 
 // Rejections depend mostly on the ratio of two temperatures, so this interpolates in the logarithm.
-// There's no ratio to an infinite temperature, so there it interpolates in the inverse.
 fn interpolate(cold: F64, hot: F64, fraction: F64) -> F64 {
-  rest = 1.0 - fraction
-  if not hot.is_finite() { return cold / rest }
-
   // `hot / cold` could overflow. Unlike `fraction`, `1.0 - rest` adds up with `rest` to exactly 1.
+  rest = 1.0 - fraction
   cold.pow(rest) * hot.pow(1.0 - rest)
+}
+
+// There's no ratio to an infinite temperature. But ratios only matter up to the scale of the
+// energies, so this interpolates in the logarithm as far as that, and in the inverse from there on.
+// The second part counts as one unit of the logarithm, which makes the two meet without a kink.
+fn interpolate_to_infinity(cold: F64, scale: F64, fraction: F64) -> F64 {
+  rest = 1.0 - fraction
+  log_width = if scale > cold { scale.ln() - cold.ln() } else { 0.0 }
+  width = log_width + 1.0
+  if fraction * width < log_width {
+    return interpolate(cold, scale, fraction * width / log_width)
+  }
+
+  max(cold, scale) / (rest * width)
 }

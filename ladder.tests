@@ -63,8 +63,8 @@ test "rungs that can't be told apart are refused" {
   expect Ladder.of([1.0, 1.0 + F64.epsilon(), 2.0]).respaced([1.0, 0.0], 3) is none
 }
 
-fn Ladder.must_respace(self, rates: [F64], size: Int) -> Ladder {
-  @respaced(rates, size) else panic("there should be room")
+fn Ladder.must_respace(self, rates: [F64], size: Int, top_scale: F64 = 0.0) -> Ladder {
+  @respaced(rates, size, top_scale) else panic("there should be room")
 }
 
 test "rungs move toward the gap that rejects the most" {
@@ -81,13 +81,31 @@ test "rungs leave the gaps that reject nothing" {
 test "a ladder whose rejections are even stays as it is" {
   ladder = Ladder.of([1.0, 2.0, 16.0, 17.0, F64.infinity()])
   rate = each(0.0, 0.3, 1.0)
-  expect ladder.must_respace([rate; 4], 5).is_near(ladder.temperatures)
+  expect ladder.must_respace([rate; 4], 5, each(0.0, 1e12)).is_near(ladder.temperatures)
 }
 
 test "respacing can add rungs or drop them" {
   ladder = Ladder.of([1.0, 2.0, 16.0])
   expect ladder.must_respace([0.25, 0.75], 5).is_near([1.0, 2.0, 4.0, 8.0, 16.0])
   expect ladder.must_respace([0.25, 0.75], 2).temperatures == [1.0, 16.0]
+}
+
+test "below an infinite rung, ratios are equal up to the energies' scale, and then inverses are" {
+  e = F64(1).exp()
+  ladder = Ladder.of([1.0, F64.infinity()])
+  expected = [1.0, e.sqrt(), e, e * e.sqrt(), e * e, 2.0 * e * e, F64.infinity()]
+  expect ladder.must_respace([1.0], 7, top_scale: e * e).is_near(expected)
+}
+
+test "the scale may be further above a rung than a float's ratio can be" {
+  ladder = Ladder.of([1e-300, F64.infinity()])
+  expect ladder.must_respace([1.0], 3, top_scale: 1e299).temperatures[1].is_near(0.5214, 1e-4)
+}
+
+test "the scale changes nothing if the rungs are above it, or if the hottest is finite" {
+  (hottest, top_scale) = each((F64.infinity(), 0.5), (F64.infinity(), 2.0), (16.0, 1e12))
+  ladder = Ladder.of([1.0, 2.0, hottest])
+  expect ladder.must_respace([0.2, 1.0], 9, top_scale) == ladder.must_respace([0.2, 1.0], 9)
 }
 
 type Percent = Int where 0 <= it <= 100

@@ -3,6 +3,7 @@
 
 import ./advice { Advice }
 import ./ladder { Ladder, LadderError }
+import ./rises { Rises }
 
 pub type RoundLength = Int where it >= 1
 
@@ -16,6 +17,8 @@ pub type Round {
   // The round trips that ended in this round.
   pub readonly round_trips: Size,
   ladder: Ladder,
+  // The scale of the energies that the top gap rejected, or zero if it wasn't measured.
+  top_scale: F64,
 }
   claim @rejection_rates.size == @ladder.size() - 1
 
@@ -36,8 +39,15 @@ pub fn Round.temperatures_for(self, copies: Int) -> List<F64> fails LadderError 
   }
 
   if copies < 2 { fail :too_few_rungs }
-  resized = @ladder.respaced(@rejection_rates, copies) else fail :too_crowded
+  resized = @respaced(copies) else fail :too_crowded
   resized.temperatures
+}
+
+// Tuning and `temperatures_for` both come here, so that they agree.
+internal fn Round.respaced(self, size: Int) -> Ladder? {
+  require size >= 2
+
+  @ladder.respaced(@rejection_rates, size, @top_scale)
 }
 
 // The running totals of the round that's under way.
@@ -47,6 +57,7 @@ pub type Tally {
   pub readonly steps: Size = 0,
   round_trips: Size = 0,
   rejections: List<F64>,
+  top_rises: Rises = Rises.new(),
 }
 
 pub fn Tally.new(gaps: Size, length: RoundLength) -> Tally {
@@ -63,6 +74,11 @@ pub fn Tally.record(edit self, swap_chances: [F64], ended_trip: Bool) {
   for gap, chance in swap_chances { @rejections[gap] += 1.0 - chance }
   if ended_trip { @round_trips += 1 }
   @steps += 1
+}
+
+// Adds how far the hottest copy's energy was above its neighbor's at one step.
+pub fn Tally.record_top_rise(edit self, rise: F64, swap_chance: F64) {
+  @top_rises.add(rise, 1.0 - swap_chance)
 }
 
 // If the round is over, returns what it measured and starts the next. Nothing is carried over,
@@ -84,6 +100,7 @@ pub fn Tally.finish_if_due(edit self, measured: Ladder) -> Round? {
     rejection_rates: @rejections.map(total => total / F64(@steps)),
     round_trips: @round_trips,
     ladder: measured,
+    top_scale: @top_rises.scale(),
   }
 
   self = Tally { ..Tally.new(@gaps(), 2 * @steps), rounds_finished: @rounds_finished }

@@ -188,23 +188,31 @@ pub fn Tuner.step(edit self, energies: [F64], draws: [F64]) -> List<Swap> fails 
 
   @check_report(energies, draws)
   chances = @swap_chances(energies)
+  if not @ladder.hottest().is_finite() { @measure_top_gap(energies, chances) }
   swaps = @placement.swap_across(choose_gaps(chances, draws, @steps))
   ended_trip = @trips.observe(coldest: @copy_at(0), hottest: @copy_at(@copies() - 1))
   @tally.record(chances, ended_trip)
   @steps += 1
   if @tally.finish_if_due(@ladder) is some(round) {
-    if not @is_frozen { @respace(round.rejection_rates) }
+    if not @is_frozen { @respace(round) }
     @last_round = round
   }
 
   swaps
 }
 
-fn Tuner.respace(edit self, rejection_rates: [F64]) {
-  proved require rejection_rates.size == @copies() - 1
+// This has to come before the swaps, while the copies are still where they found these energies.
+fn Tuner.measure_top_gap(edit self, energies: [F64], chances: [F64]) {
+  proved require energies.size == @copies() and chances.size == @copies() - 1
 
+  gap = @copies() - 2
+  rise = energies[@copy_at(gap + 1)] - energies[@copy_at(gap)]
+  @tally.record_top_rise(rise, chances[gap])
+}
+
+fn Tuner.respace(edit self, round: Round) {
   // If the new rungs would be too close to tell apart, the old ones serve for another round.
-  @ladder = @ladder.respaced(rejection_rates, @copies()) else return
+  @ladder = round.respaced(@copies()) else return
 }
 
 // Keeps the temperatures as they are from now on. Swaps, round trips and the measuring of rounds

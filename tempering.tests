@@ -134,6 +134,17 @@ test "the ladder is respaced when a round ends, and the copies keep their rungs"
   expect tuner.temperatures() == [1.0, 16.0, 64.0] and tuner.holders() == [1, 0, 2]
 }
 
+test "below an infinite rung, the ladder moves to the scale of the last round's energies" {
+  var tuner = Tuner.from_temperatures([1.0, 2.0, F64.infinity()], first_round_steps: 2)
+  tuner.run_with_rung_energies(2, [-7e12, -7e12, -6e12])
+  moved = tuner.temperatures()[1]
+  expect moved.is_near((2e12 * F64(1).exp()).sqrt(), 1e-3)
+
+  // Forbidden states have no scale, and the first round's isn't carried over.
+  tuner.run_with_rung_energies(4, [0.0, 0.0, F64.infinity()])
+  expect tuner.temperatures()[1] == 2.0 * moved
+}
+
 test "rungs that have no room to move stay put, and move again once they do" {
   crowded = [1.0, 1.0 + F64.epsilon(), 4.0]
   var tuner = Tuner.from_temperatures(crowded, first_round_steps: 1)
