@@ -53,18 +53,26 @@ Copies and rungs are numbered from 0, and rung 0 is the coldest. Lower energies 
 | `rounds_finished()`, `last_round` | How far tuning has come, and what the latest round measured. |
 | `freeze()` | Stops respacing for good. Swaps and measuring carry on. |
 
-The first round has 16 steps, or the `first_round_steps` that you pass to either constructor, and each later one is twice as long. The ladder is respaced as each ends. It's tuned once a round's `rejection_rates` are about equal, which typically takes 6 to 10 rounds.
+The first round has 16 steps, or the `first_round_steps` that you pass to either constructor, and each later one is twice as long. The ladder is respaced as each ends. It's tuned once a round's `rejection_rates` are about equal, which typically takes 6 to 10 rounds. That goes for an infinite hottest temperature too, since the tuner finds the scale of your energies from your reports.
 
 | On a `Round` | What it gives |
 |-|-|
 | `number`, `steps`, `temperatures()` | Which round it was, and the ladder that it ran on. |
 | `rejection_rates`, `round_trips` | What it measured. |
-| `advice()` | `:about(n)` copies, at which each gap would reject half of its swaps. That gives close to the most round trips for each copy. It's `:at_least(n)` if some gap was too wide to measure: tune for longer, or if the rates are already even, run `n` copies and ask again. |
-| `temperatures_for(copies)` | A tuned ladder of another size, to pass to `Tuner.from_temperatures`. |
+| `advice()` | `:about(n)` copies, at which each gap would reject half of its swaps. That gives close to the most round trips for each copy. It's `:at_least(n)` if some gap was too wide to measure: tune for longer, or if the rates are already even, run `n` copies and ask again. Neither helps with [a top gap that can't be closed](#a-top-gap-that-cant-be-closed). |
+| `temperatures_for(copies)` | A tuned ladder of another size, to pass to `Tuner.from_temperatures`. For the round's own number of copies, it's the ladder that tuning moves to. |
 
 A step's time is linear in the copies, at 10 to 20 ns each, measured with 32 copies up to a million. The method is that of Syed, Bouchard-Côté, Deligiannidis and Doucet, "Non-reversible parallel tempering" (2022).
 
 demo/main.stet searches for a short tour of 25 towns, and prints how a badly guessed ladder evens out. Build it with `stet build demo/main.stet -o tmp/demo`, and run `tmp/demo`.
+
+## A top gap that can't be closed
+A forbidden state never moves down to take the place of an allowed one. So if nine in ten of the states at an infinite hottest temperature are forbidden, the top gap rejects at least 90% of its swaps wherever the rungs are. You can recognize such a gap by comparing a few rounds:
+- The last of the `rejection_rates` levels off above the others, at about the share of forbidden states.
+- The second-hottest temperature climbs in every round, and that rate doesn't fall.
+- The gap just below the top one rejects less than the rest, often next to nothing.
+
+Tuning for longer won't help, and nor will more copies, though the advice stays `:at_least` if that rate is over 75%. The other gaps are still tuned, and the allowed states still make round trips, so freeze once the other rates have settled. For more trips, keep the hottest copy out of forbidden states, as your search does at a finite temperature.
 
 ## What's proved
 - The temperatures are always positive and strictly ordered. For a respacing, that holds because the new ladder is checked on every call, and the old one is kept if rounding made two rungs meet.
@@ -79,6 +87,9 @@ demo/main.stet searches for a short tour of 25 towns, and prints how a badly gue
 - Swaps don't bias the search. That's checked by detailed balance, and by comparing each rung's samples with its exact distribution.
 - Rejection rates, round lengths and round trips agree with a plain model.
 - Respacing evens out the rejections, on landscapes whose best ladder is known and on one with a phase change.
+- An infinite hottest temperature tunes about as quickly as a well-chosen finite one, on posteriors of many widths and in many units, and so do the temperatures that a round suggests.
+- A round's suggestion for its own number of copies is the ladder that tuning moves to.
+- A top gap that can't be closed shows the signs above, and states still make round trips.
 - The advice settles on the same count from too few copies or too many, and beats half or twice that count.
 - Rejection rates stay between 0 and 1 for any energies. The advice relies on that.
 
