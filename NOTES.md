@@ -1,10 +1,7 @@
 # Notes
 
 ## Open questions about the spec
-- **Is a higher score better?** The spec says "energy, or score". They're taken to be one thing, and lower is better. A user who maximizes reports the negated score.
-- **What's an "observed swap rate"?** It's taken to be the mean chance of a swap, worked out from the reported energies for every pair of neighbors at every step. That has the same expectation as a count of the swaps that were made, and far less noise.
-- **Who freezes the tuning?** The user does, by a call. The package never does it by itself, and it can't be undone.
-- **What makes a copy "worth running"?** The advice aims at the most round trips for each copy that's run, and not at the most round trips at any cost.
+None.
 
 ## Rules that must always hold
 1. My temperatures are always positive and strictly ordered.
@@ -16,6 +13,9 @@
 7. A report that's refused changes nothing.
 
 ## Other rules that a user would notice
+- An energy and a score are one thing, and lower is better.
+- A gap's observed swap rate is its mean chance of a swap, worked out from the reported energies at every step, and not a count of the swaps that were made.
+- Only the user freezes the tuning. The package never does it by itself.
 - Copy `i` starts on rung `i`. Gap `g` lies between rungs `g` and `g + 1`, and the even gaps have the first turn. So with two copies, every second step has no swap.
 - A step always takes `copies / 2` random numbers, rounded down. Gap `g` uses number `g / 2`, so the last is sometimes unused.
 - A swap is made if its random number is below its chance. A certain swap is made even if the number is exactly 1. Equal energies always swap, even infinite ones.
@@ -24,4 +24,4 @@
 - New rungs are interpolated in the logarithm of the temperature. Next to an infinite temperature, that holds up to the scale of the energies, and from there on they're interpolated in its inverse. The starting ladder has no scale, so it's all in the inverse.
 - That scale is a typical amount by which the hottest copy's energy was above its neighbor's, in the swaps that the round would have rejected. It's measured on a frozen ladder too. An amount of 10^300 or more counts as a forbidden state, and is left out.
 - Freezing in the middle of a round keeps the ladder that's in use. Rounds go on doubling afterward, so `last_round` changes less and less often.
-- The advice is twice the sum of the rejection rates, rounded, plus one, and never under 2. It's `at_least` if any rate is over 75%.
+- The advice aims at the most round trips for each copy that's run, and not at the most at any cost. It's twice the sum of the rejection rates, rounded, plus one, and never under 2. It says `at_least` if any rate is over 75%.
