@@ -69,6 +69,9 @@ pub type Tuner {
     }
   }
 
+  // Only the user freezes the tuning.
+  claim every pub method except [freeze] { @is_frozen == old @is_frozen }
+
 // Starts with the same ratio between each temperature and the next. `hottest` may be infinite.
 pub fn Tuner.new(
   coldest: F64,
@@ -82,6 +85,8 @@ pub fn Tuner.new(
       and result.temperatures()[copies - 1] == hottest
   }
 
+  claim if succeeds { result.is_new() }
+
   Tuner.on(Ladder.geometric(coldest, hottest, copies), first_round_steps)
 }
 
@@ -92,6 +97,7 @@ pub fn Tuner.from_temperatures(
 ) -> Tuner fails LadderError {
   claim succeeds == ladder.is_ladder(temperatures)
   claim if succeeds { identical(result.temperatures(), temperatures) }
+  claim if succeeds { result.is_new() }
 
   Tuner.on(Ladder.of(copy temperatures), first_round_steps)
 }
@@ -263,6 +269,10 @@ pub proof fn copies_and_rungs_pair_up(tuner: Tuner) {
 }
 
 // The claims above are written in terms of these definitions.
+
+spec fn Tuner.is_new(self) -> Bool {
+  not @is_frozen and @steps == 0 and every copy_id in 0..@copies() { @rung_of(copy_id) == copy_id }
+}
 
 spec fn Tuner.is_valid_report(self, energies: [F64], draws: [F64]) -> Bool {
   energies.size == @copies()

@@ -163,6 +163,15 @@ test "a frozen ladder stays as it is, even on the last step of a round" {
   expect tuner.is_frozen and tuner.temperatures() == [1.0, 4.0, 64.0]
 }
 
+test "the tuner never freezes itself, even when it has long had nothing to do" {
+  var tuner = Tuner.from_temperatures([1.0, 4.0, 64.0], first_round_steps: 1)
+  tuner.run_with_rung_energies((1 << 15) - 1, [0.0; 3])
+  expect tuner.rounds_finished() == 15 and not tuner.is_frozen
+
+  tuner.run_with_rung_energies(1 << 15, [0.0, 0.0, F64.infinity()])
+  expect tuner.temperatures() == [1.0, 16.0, 64.0]
+}
+
 test "a frozen ladder is still measured, and its copies still travel" {
   var tuner = Tuner.new(1.0, 16.0, 3)
   tuner.freeze()
