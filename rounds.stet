@@ -71,6 +71,9 @@ pub fn Tally.gaps(self) -> Size { @rejections.size }
 pub fn Tally.record(edit self, swap_chances: [F64], ended_trip: Bool) {
   require swap_chances.size == @gaps()
 
+  claim @gaps() == (old self).gaps() and @steps == old @steps + 1
+  claim @rounds_finished == old @rounds_finished and @length == old @length
+
   for gap, chance in swap_chances { @rejections[gap] += 1.0 - chance }
   if ended_trip { @round_trips += 1 }
   @steps += 1
@@ -88,8 +91,15 @@ pub fn Tally.finish_if_due(edit self, measured: Ladder) -> Round? {
 
   claim @gaps() == (old self).gaps()
   claim (result is not none) == (old @steps >= old @length)
+  claim if result is none { identical(self, old self) }
   claim if result is some(round) {
     round.rejection_rates.size == @gaps() and @steps == 0 and @length == 2 * round.steps
+  }
+
+  claim if result is some(round) {
+    round.steps == old @steps
+      and round.number == old @rounds_finished + 1
+      and @rounds_finished == round.number
   }
 
   if @steps < @length { return none }

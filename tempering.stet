@@ -55,6 +55,9 @@ pub type Tuner {
   claim @placement.size() == @ladder.size() and @trips.copies() == @ladder.size()
   claim @tally.gaps() == @ladder.size() - 1
 
+  // A round never runs over.
+  claim @tally.steps < @tally.length
+
   // The two ends never move, and no rung comes or goes.
   claim every pub method {
     @copies() == (old self).copies()
@@ -85,7 +88,7 @@ pub fn Tuner.new(
       and result.temperatures()[copies - 1] == hottest
   }
 
-  claim if succeeds { result.is_new() }
+  claim if succeeds { result.is_new(first_round_steps) }
 
   Tuner.on(Ladder.geometric(coldest, hottest, copies), first_round_steps)
 }
@@ -97,7 +100,7 @@ pub fn Tuner.from_temperatures(
 ) -> Tuner fails LadderError {
   claim succeeds == ladder.is_ladder(temperatures)
   claim if succeeds { identical(result.temperatures(), temperatures) }
-  claim if succeeds { result.is_new() }
+  claim if succeeds { result.is_new(first_round_steps) }
 
   Tuner.on(Ladder.of(copy temperatures), first_round_steps)
 }
@@ -187,6 +190,11 @@ pub fn Tuner.step(edit self, energies: [F64], draws: [F64]) -> List<Swap> fails 
 
   claim every copy_id in 0..@copies() { -1 <= @rung_of(copy_id) - (old self).rung_of(copy_id) <= 1 }
 
+  // A round ends exactly when it has had all its steps, whether or not the ladder is frozen.
+  spec ends_round = old @steps + 1 == (old self).round_end()
+  claim if succeeds and ends_round { @is_in_next_round(old self) }
+  claim if not ends_round { @is_in_same_round(old self) }
+
   // The temperatures hold still within a round.
   claim if @rounds_finished() == (old self).rounds_finished() {
     identical(@temperatures(), (old self).temperatures())
@@ -270,8 +278,35 @@ pub proof fn copies_and_rungs_pair_up(tuner: Tuner) {
 
 // The claims above are written in terms of these definitions.
 
-spec fn Tuner.is_new(self) -> Bool {
-  not @is_frozen and @steps == 0 and every copy_id in 0..@copies() { @rung_of(copy_id) == copy_id }
+spec fn Tuner.is_new(self, first_round_steps: Int) -> Bool {
+  not @is_frozen
+    and @steps == 0
+    and @rounds_finished() == 0
+    and @last_round is none
+    and @round_start() == 0
+    and @round_end() == first_round_steps
+    and every copy_id in 0..@copies() { @rung_of(copy_id) == copy_id }
+}
+
+// How many steps had been taken when this round began, and how many will have been when it ends.
+spec fn Tuner.round_start(self) -> Int { @steps - @tally.steps }
+spec fn Tuner.round_end(self) -> Int { @round_start() + @tally.length }
+
+spec fn Tuner.is_in_same_round(self, before: Tuner) -> Bool {
+  @rounds_finished() == before.rounds_finished()
+    and identical(@last_round, before.last_round)
+    and @round_start() == before.round_start()
+    and @round_end() == before.round_end()
+}
+
+// The round that was under way is now the last one, and one that's twice as long has just begun.
+spec fn Tuner.is_in_next_round(self, before: Tuner) -> Bool {
+  round = @last_round else return false
+  @rounds_finished() == before.rounds_finished() + 1
+    and round.number == @rounds_finished()
+    and round.steps == @steps - before.round_start()
+    and @round_start() == @steps
+    and @round_end() == @steps + 2 * round.steps
 }
 
 spec fn Tuner.is_valid_report(self, energies: [F64], draws: [F64]) -> Bool {
