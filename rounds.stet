@@ -50,6 +50,14 @@ internal fn Round.respaced(self, size: Int) -> Ladder? {
   @ladder.respaced(@rejection_rates, size, @top_scale)
 }
 
+// A suggestion comes from what the round measured, and not from how early or late a round it was.
+pub proof fn only_measurements_matter(a: Round, b: Round, size: Int) {
+  require size >= 2 and identical(a.ladder, b.ladder)
+  require identical(a.rejection_rates, b.rejection_rates) and identical(a.top_scale, b.top_scale)
+
+  claim identical(a.respaced(size), b.respaced(size))
+}
+
 // The running totals of the round that's under way.
 pub type Tally {
   pub readonly rounds_finished: Size = 0,
@@ -100,6 +108,7 @@ pub fn Tally.finish_if_due(edit self, measured: Ladder) -> Round? {
     round.steps == old @steps
       and round.number == old @rounds_finished + 1
       and @rounds_finished == round.number
+      and identical(round.ladder, measured)
   }
 
   if @steps < @length { return none }

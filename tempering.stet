@@ -195,6 +195,13 @@ pub fn Tuner.step(edit self, energies: [F64], draws: [F64]) -> List<Swap> fails 
   claim if succeeds and ends_round { @is_in_next_round(old self) }
   claim if not ends_round { @is_in_same_round(old self) }
 
+  // Every round's end moves an unfrozen ladder to what that round suggests.
+  claim if succeeds and ends_round {
+    @last_round is some(round)
+      and identical(round.temperatures(), (old self).temperatures())
+      and (@is_frozen or @has_followed(round))
+  }
+
   // The temperatures hold still within a round.
   claim if @rounds_finished() == (old self).rounds_finished() {
     identical(@temperatures(), (old self).temperatures())
@@ -307,6 +314,15 @@ spec fn Tuner.is_in_next_round(self, before: Tuner) -> Bool {
     and round.steps == @steps - before.round_start()
     and @round_start() == @steps
     and @round_end() == @steps + 2 * round.steps
+}
+
+// The ladder is the one that the round suggests, or the one that it ran on if it can't suggest any.
+spec fn Tuner.has_followed(self, round: Round) -> Bool {
+  if round.temperatures_for(@copies()) returns suggested {
+    identical(@temperatures(), suggested)
+  } else {
+    identical(@temperatures(), round.temperatures())
+  }
 }
 
 spec fn Tuner.is_valid_report(self, energies: [F64], draws: [F64]) -> Bool {

@@ -134,6 +134,24 @@ test "the ladder is respaced when a round ends, and the copies keep their rungs"
   expect tuner.temperatures() == [1.0, 16.0, 64.0] and tuner.holders() == [1, 0, 2]
 }
 
+test "late rounds respace the ladder just as early ones do" {
+  // Only one gap rejects, so the middle rung moves halfway into it.
+  var tuner = Tuner.from_temperatures([1.0, 4.0, 64.0], first_round_steps: 1)
+  for round in 0..16 {
+    middle = tuner.temperatures()[1]
+    (energies, end) = if round % 2 == 0 { ([0.0, 0.0, 1e9], 64.0) } else { ([0.0, 1e9, 1e9], 1.0) }
+    tuner.run_with_rung_energies(1 << round, energies)
+    expect tuner.temperatures()[1].is_near((middle * end).sqrt(), 1e-12)
+  }
+}
+
+test "a round with no rejections leaves the ladder exactly as it is" {
+  temperatures = [1e-300, 0.1, 0.3, 0.7, 1.1, 1e5, each(1e300, F64.infinity())]
+  var tuner = Tuner.from_temperatures(temperatures)
+  tuner.run_with_rung_energies(16, [6.0, 5.0, 4.0, 3.0, 2.0, 1.0, 0.0])
+  expect tuner.rounds_finished() == 1 and tuner.temperatures() == temperatures
+}
+
 test "below an infinite rung, the ladder moves to the scale of the last round's energies" {
   var tuner = Tuner.from_temperatures([1.0, 2.0, F64.infinity()], first_round_steps: 2)
   tuner.run_with_rung_energies(2, [-7e12, -7e12, -6e12])
