@@ -63,7 +63,7 @@ pub type Tally {
   pub readonly rounds_finished: Size = 0,
   pub readonly length: RoundLength,
   pub readonly steps: Size = 0,
-  round_trips: Size = 0,
+  pub readonly round_trips: Size = 0,
   rejections: List<F64>,
   top_rises: Rises = Rises.new(),
 }
@@ -81,6 +81,7 @@ pub fn Tally.record(edit self, swap_chances: [F64], ended_trip: Bool) {
 
   claim @gaps() == (old self).gaps() and @steps == old @steps + 1
   claim @rounds_finished == old @rounds_finished and @length == old @length
+  claim @round_trips == old @round_trips + if ended_trip { 1 } else { 0 }
 
   for gap, chance in swap_chances { @rejections[gap] += 1.0 - chance }
   if ended_trip { @round_trips += 1 }
@@ -108,6 +109,8 @@ pub fn Tally.finish_if_due(edit self, measured: Ladder) -> Round? {
     round.steps == old @steps
       and round.number == old @rounds_finished + 1
       and @rounds_finished == round.number
+      and round.round_trips == old @round_trips
+      and @round_trips == 0
       and identical(round.ladder, measured)
   }
 

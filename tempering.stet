@@ -11,7 +11,7 @@ import ./ladder { Ladder }
 import ./metropolis { Contender }
 import ./placement { Placement }
 import ./rounds { Tally }
-import ./trips { Trips }
+import ./trips { Ends, Trips }
 
 must only panic explicitly
 
@@ -150,11 +150,19 @@ pub fn Tuner.copy_at(self, rung: Int) -> Size {
 }
 
 // How many times any copy has gone from the hottest rung to the coldest and back.
-pub fn Tuner.round_trips(self) -> Size { @trips.total }
+pub fn Tuner.round_trips(self) -> Size {
+  claim result == range_list(0, @copies()).sum(copy_id => @round_trips_of(copy_id))
+
+  @trips.total
+}
 
 // One copy's share of those. A copy that has far fewer than the others is stuck somewhere.
 pub fn Tuner.round_trips_of(self, copy_id: Int) -> Size {
   require 0 <= copy_id < @copies()
+
+  claim every history: List<Ends> {
+    if @trips.has_counted(history) { result == trips.trips_in(history, copy_id) }
+  }
 
   @trips.made_by(copy_id)
 }
@@ -189,6 +197,11 @@ pub fn Tuner.step(edit self, energies: [F64], draws: [F64]) -> List<Swap> fails 
   }
 
   claim every copy_id in 0..@copies() { -1 <= @rung_of(copy_id) - (old self).rung_of(copy_id) <= 1 }
+
+  // The round trips are right for all that has happened, as they were for a new tuner.
+  claim every history: List<Ends> {
+    if succeeds and (old @trips).has_counted(history) { @trips.has_counted(history + [@ends()]) }
+  }
 
   // A round ends exactly when it has had all its steps, whether or not the ladder is frozen.
   spec ends_round = old @steps + 1 == (old self).round_end()
@@ -290,7 +303,9 @@ spec fn Tuner.is_new(self, first_round_steps: Int) -> Bool {
     and @steps == 0
     and @rounds_finished() == 0
     and @last_round is none
+    and @trips.has_counted([@ends()])
     and @round_start() == 0
+    and @trips_before_round() == 0
     and @round_end() == first_round_steps
     and every copy_id in 0..@copies() { @rung_of(copy_id) == copy_id }
 }
@@ -299,11 +314,18 @@ spec fn Tuner.is_new(self, first_round_steps: Int) -> Bool {
 spec fn Tuner.round_start(self) -> Int { @steps - @tally.steps }
 spec fn Tuner.round_end(self) -> Int { @round_start() + @tally.length }
 
+spec fn Tuner.trips_before_round(self) -> Int { @round_trips() - @tally.round_trips }
+
+spec fn Tuner.ends(self) -> Ends {
+  Ends { coldest: @copy_at(0), hottest: @copy_at(@copies() - 1) }
+}
+
 spec fn Tuner.is_in_same_round(self, before: Tuner) -> Bool {
   @rounds_finished() == before.rounds_finished()
     and identical(@last_round, before.last_round)
     and @round_start() == before.round_start()
     and @round_end() == before.round_end()
+    and @trips_before_round() == before.trips_before_round()
 }
 
 // The round that was under way is now the last one, and one that's twice as long has just begun.
@@ -312,8 +334,10 @@ spec fn Tuner.is_in_next_round(self, before: Tuner) -> Bool {
   @rounds_finished() == before.rounds_finished() + 1
     and round.number == @rounds_finished()
     and round.steps == @steps - before.round_start()
+    and round.round_trips == @round_trips() - before.trips_before_round()
     and @round_start() == @steps
     and @round_end() == @steps + 2 * round.steps
+    and @trips_before_round() == @round_trips()
 }
 
 // The ladder is the one that the round suggests, or the one that it ran on if it can't suggest any.

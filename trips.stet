@@ -11,9 +11,10 @@ pub type Trips { travelers: List<Traveler>, pub readonly total: Size }
 
 // The last copy starts on the hottest rung, so its first trip is already under way.
 pub fn Trips.new(copies: Size) -> Trips {
-  require copies > 0
+  require copies >= 2
 
   claim result.copies() == copies and result.total == 0
+  claim result.has_counted([Ends { coldest: 0, hottest: copies - 1 }])
 
   var travelers = List.filled(copies, Traveler {})
   travelers[copies - 1].leg = :going_down
@@ -32,9 +33,13 @@ pub fn Trips.made_by(self, copy_id: Size) -> Size {
 // the hottest has just ended a trip.
 pub fn Trips.observe(edit self, coldest: Size, hottest: Size) -> Bool {
   require coldest < @copies() and hottest < @copies()
+  proved require coldest != hottest
 
   claim @copies() == (old self).copies()
   claim @total == old @total + if result { 1 } else { 0 }
+  claim every history: List<Ends> {
+    if (old self).has_counted(history) { @has_counted(history + [Ends { coldest, hottest }]) }
+  }
 
   if @travelers[coldest].leg is :going_down { @travelers[coldest].leg = :going_up }
   ended_trip = @travelers[hottest].leg is :going_up
@@ -45,4 +50,37 @@ pub fn Trips.observe(edit self, coldest: Size, hottest: Size) -> Bool {
 
   @travelers[hottest].leg = :going_down
   ended_trip
+}
+
+// The copies that were on the two ends of the ladder at one time. A history has these for the
+// start, and for each step since. Only claims use one, so it's never stored.
+pub data Ends { coldest: Size, hottest: Size }
+
+// Whether every copy's count and leg are right for this history.
+pub spec fn Trips.has_counted(self, history: [Ends]) -> Bool {
+  every copy_id, traveler in @travelers {
+    traveler.trips == trips_in(history, copy_id)
+      and (traveler.leg is not :waiting) == has_been_hottest(history, copy_id)
+      and (traveler.leg is :going_up) == is_on_way_back(history, copy_id)
+  }
+}
+
+// How often the copy has reached the hottest rung on its way back from the coldest.
+pub spec fn trips_in(history: [Ends], copy_id: Int) -> Int {
+  latest = history.last() else return 0
+  earlier = history[..history.size - 1]
+  ends_trip = latest.hottest == copy_id and is_on_way_back(earlier, copy_id)
+  trips_in(earlier, copy_id) + if ends_trip { 1 } else { 0 }
+}
+
+spec fn has_been_hottest(history: [Ends], copy_id: Int) -> Bool {
+  history.any(ends => ends.hottest == copy_id)
+}
+
+// The copy has been on the hottest rung, and has been on the coldest since it was last there.
+spec fn is_on_way_back(history: [Ends], copy_id: Int) -> Bool {
+  has_been_hottest(history, copy_id) and any turn in 0..history.size {
+    history[turn].coldest == copy_id
+      and every later in turn..history.size { history[later].hottest != copy_id }
+  }
 }
