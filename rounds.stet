@@ -3,6 +3,7 @@
 
 import ./advice { Advice }
 import ./ladder { Ladder, LadderError }
+import ./metropolis { Chance }
 import ./rises { Rises }
 
 pub type RoundLength = Int where it >= 1
@@ -21,6 +22,7 @@ pub type Round {
   top_scale: F64,
 }
   claim @rejection_rates.size == @ladder.size() - 1
+  claim every rate in @rejection_rates { 0.0 <= rate <= 1.0 }
 
 // The temperatures that the round ran at, coldest first.
 pub fn Round.temperatures(self) -> [F64] { @ladder.temperatures }
@@ -67,6 +69,7 @@ pub type Tally {
   rejections: List<F64>,
   top_rises: Rises = Rises.new(),
 }
+  claim every total in @rejections { is_possible_total(total, @steps) }
 
 pub fn Tally.new(gaps: Size, length: RoundLength) -> Tally {
   Tally { length, rejections: List.filled(gaps, 0.0) }
@@ -76,14 +79,23 @@ pub fn Tally.gaps(self) -> Size { @rejections.size }
 
 // Adds one step. This counts the chance of a rejection and not whether one happened, and does so
 // for the gaps that had no turn too. The mean is the same, with far less noise.
-pub fn Tally.record(edit self, swap_chances: [F64], ended_trip: Bool) {
+pub fn Tally.record(edit self, swap_chances: [Chance], ended_trip: Bool) {
   require swap_chances.size == @gaps()
 
   claim @gaps() == (old self).gaps() and @steps == old @steps + 1
   claim @rounds_finished == old @rounds_finished and @length == old @length
   claim @round_trips == old @round_trips + if ended_trip { 1 } else { 0 }
 
-  for gap, chance in swap_chances { @rejections[gap] += 1.0 - chance }
+  for gap, chance in swap_chances {
+    invariant @rejections.size == swap_chances.size
+    invariant every at, total in @rejections {
+      is_possible_total(total, if at < gap { @steps + 1 } else { @steps })
+    }
+
+    proof one_more_step(@rejections[gap], @steps, 1.0 - chance)
+    @rejections[gap] += 1.0 - chance
+  }
+
   if ended_trip { @round_trips += 1 }
   @steps += 1
 }
@@ -127,4 +139,38 @@ pub fn Tally.finish_if_due(edit self, measured: Ladder) -> Round? {
 
   self = Tally { ..Tally.new(@gaps(), 2 * @steps), rounds_finished: @rounds_finished }
   round
+}
+
+// Whether that many numbers from 0 to 1 could add up to this. At 2^53, adding 1 to a float stops
+// changing it.
+spec fn is_possible_total(total: F64, steps: Int) -> Bool {
+  0.0 <= total <= F64(steps.clamp(0, 1 << 53))
+}
+
+// Rounding never carries a total past the count of its steps, since that count is a float too.
+proof fn one_more_step(total: F64, steps: Size, rejection: F64) {
+  require is_possible_total(total, steps) and 0.0 <= rejection <= 1.0
+
+  claim is_possible_total(total + rejection, steps + 1)
+
+  if steps < 1 << 53 {
+    rounding_keeps_order(total, rejection, F64(steps))
+    prove F64(steps) + 1.0 == F64(steps + 1)
+  } else {
+    rounding_keeps_order(total, rejection, F64(1 << 53))
+    prove total + rejection <= F64(1 << 53) + 1.0
+    prove F64(1 << 53) + 1.0 == F64(1 << 53)
+    prove total + rejection <= F64(1 << 53)
+    prove (steps + 1).clamp(0, 1 << 53) == 1 << 53
+    prove identical(F64((steps + 1).clamp(0, 1 << 53)), F64(1 << 53))
+  }
+}
+
+proof fn rounding_keeps_order(total: F64, rejection: F64, limit: F64) {
+  require 0.0 <= total <= limit <= 1e16 and 0.0 <= rejection <= 1.0
+
+  claim 0.0 <= total + rejection <= limit + 1.0
+
+  prove total + rejection <= limit + rejection
+  prove limit + rejection <= limit + 1.0
 }

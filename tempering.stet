@@ -8,7 +8,7 @@ pub module
 
 import ./advice
 import ./ladder { Ladder }
-import ./metropolis { Contender }
+import ./metropolis { Chance, Contender }
 import ./placement { Placement }
 import ./rounds { Tally }
 import ./trips { Ends, Trips }
@@ -236,7 +236,7 @@ pub fn Tuner.step(edit self, energies: [F64], draws: [F64]) -> List<Swap> fails 
 }
 
 // This has to come before the swaps, while the copies are still where they found these energies.
-fn Tuner.measure_top_gap(edit self, energies: [F64], chances: [F64]) {
+fn Tuner.measure_top_gap(edit self, energies: [F64], chances: [Chance]) {
   proved require energies.size == @copies() and chances.size == @copies() - 1
 
   gap = @copies() - 2
@@ -265,11 +265,14 @@ fn Tuner.check_report(self, energies: [F64], draws: [F64]) fails ReportError {
 }
 
 // Returns the chance of a swap across each gap.
-fn Tuner.swap_chances(self, energies: [F64]) -> List<F64> {
+fn Tuner.swap_chances(self, energies: [F64]) -> List<Chance> {
   proved require energies.size == @copies()
 
   List.filled_by(@copies() - 1, gap => {
-    metropolis.swap_chance(@contender(gap, energies), @contender(gap + 1, energies))
+    chance = metropolis.swap_chance(@contender(gap, energies), @contender(gap + 1, energies))
+
+    // The prover can't follow `exp`, so the proofs about rejection rates start from this check.
+    Chance.of(chance) else panic("a chance is from 0 to 1")
   })
 }
 
@@ -282,7 +285,7 @@ fn Tuner.contender(self, rung: Int, energies: [F64]) -> Contender {
 // Even gaps take their turn on even steps, and odd gaps on odd ones. Don't pick them at random:
 // with strict turns, a copy keeps going the same way until it's rejected, and so it crosses the
 // ladder far sooner than by a random walk.
-fn choose_gaps(chances: [F64], draws: [F64], step: Size) -> List<Bool> {
+fn choose_gaps(chances: [Chance], draws: [F64], step: Size) -> List<Bool> {
   proved require draws.size == (chances.size + 1) / 2
 
   List.filled_by(chances.size, gap => {
