@@ -66,7 +66,7 @@ pub type Tally {
   pub readonly length: RoundLength,
   pub readonly steps: Size = 0,
   pub readonly round_trips: Size = 0,
-  rejections: List<F64>,
+  pub readonly rejections: List<F64>,
   top_rises: Rises = Rises.new(),
 }
   claim every total in @rejections { is_possible_total(total, @steps) }
@@ -85,9 +85,17 @@ pub fn Tally.record(edit self, swap_chances: [Chance], ended_trip: Bool) {
   claim @gaps() == (old self).gaps() and @steps == old @steps + 1
   claim @rounds_finished == old @rounds_finished and @length == old @length
   claim @round_trips == old @round_trips + if ended_trip { 1 } else { 0 }
+  claim every gap, chance in swap_chances {
+    identical(@rejections[gap], (old @rejections)[gap] + (1.0 - chance))
+  }
 
   for gap, chance in swap_chances {
     invariant @rejections.size == swap_chances.size
+    invariant every at, total in @rejections {
+      before = (old @rejections)[at]
+      identical(total, if at < gap { before + (1.0 - swap_chances[at]) } else { before })
+    }
+
     invariant every at, total in @rejections {
       is_possible_total(total, if at < gap { @steps + 1 } else { @steps })
     }
@@ -124,6 +132,12 @@ pub fn Tally.finish_if_due(edit self, measured: Ladder) -> Round? {
       and round.round_trips == old @round_trips
       and @round_trips == 0
       and identical(round.ladder, measured)
+  }
+
+  claim if result is some(round) {
+    every gap, total in old @rejections {
+      identical(round.rejection_rates[gap], total / F64(round.steps)) and @rejections[gap] == 0.0
+    }
   }
 
   if @steps < @length { return none }

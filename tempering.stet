@@ -208,6 +208,20 @@ pub fn Tuner.step(edit self, energies: [F64], draws: [F64]) -> List<Swap> fails 
   claim if succeeds and ends_round { @is_in_next_round(old self) }
   claim if not ends_round { @is_in_same_round(old self) }
 
+  // A gap's rate is its mean chance of a rejection in that round alone, whoever had the turn.
+  claim if succeeds {
+    every gap, before in old @tally.rejections {
+      total = before + (1.0 - (old self).chance_across(gap, energies))
+      if ends_round {
+        @last_round is some(round)
+          and identical(round.rejection_rates[gap], total / F64(round.steps))
+          and @tally.rejections[gap] == 0.0
+      } else {
+        identical(@tally.rejections[gap], total)
+      }
+    }
+  }
+
   // Every round's end moves an unfrozen ladder to what that round suggests.
   claim if succeeds and ends_round {
     @last_round is some(round)
@@ -309,6 +323,7 @@ spec fn Tuner.is_new(self, first_round_steps: Int) -> Bool {
     and @trips.has_counted([@ends()])
     and @round_start() == 0
     and @trips_before_round() == 0
+    and @tally.rejections.all(total => total == 0.0)
     and @round_end() == first_round_steps
     and every copy_id in 0..@copies() { @rung_of(copy_id) == copy_id }
 }
@@ -363,8 +378,13 @@ spec fn Tuner.is_valid_report(self, energies: [F64], draws: [F64]) -> Bool {
 spec fn Tuner.should_swap(self, gap: Int, energies: [F64], draws: [F64]) -> Bool {
   require 0 <= gap < @copies() - 1 and @is_valid_report(energies, draws)
 
+  (gap + @steps) % 2 == 0 and metropolis.is_accepted(@chance_across(gap, energies), draws[gap / 2])
+}
+
+spec fn Tuner.chance_across(self, gap: Int, energies: [F64]) -> F64 {
+  require 0 <= gap < @copies() - 1 and energies.size == @copies()
+
   cold = Contender { temperature: @temperatures()[gap], energy: energies[@copy_at(gap)] }
   hot = Contender { temperature: @temperatures()[gap + 1], energy: energies[@copy_at(gap + 1)] }
-  (gap + @steps) % 2 == 0
-    and metropolis.is_accepted(metropolis.swap_chance(cold, hot), draws[gap / 2])
+  metropolis.swap_chance(cold, hot)
 }
