@@ -17,6 +17,8 @@ pub type Rises { weight: F64, powers: F64 }
 pub fn Rises.new() -> Rises { Rises { weight: 0.0, powers: 0.0 } }
 
 pub fn Rises.add(edit self, rise: F64, rejection_chance: F64) {
+  claim identical(self, (old self).after(rise, rejection_chance))
+
   // No temperature lets a forbidden state through, so it says nothing about where rungs should go.
   // This also leaves out the NaN that two infinite energies give.
   if not (0.0 < rise < forbidden_rise) { return }
@@ -30,4 +32,14 @@ pub fn Rises.scale(self) -> F64 {
   if @weight == 0.0 { return 0.0 }
 
   (@powers / @weight).pow(1.0 / exponent)
+}
+
+// A rise counts for as much as its chance of being rejected, unless it's no rise or is forbidden.
+pub spec fn Rises.after(self, rise: F64, rejection_chance: F64) -> Rises {
+  if not (0.0 < rise < 1e300) { return self }
+
+  Rises {
+    weight: @weight + rejection_chance,
+    powers: @powers + rejection_chance * rise.pow(exponent),
+  }
 }

@@ -24,6 +24,11 @@ test "a rise that's nearly always accepted hardly counts" {
   expect scale_of([(1e-9, 1e-9), (3.0, 1.0)]).is_near(3.0, 1e-6)
 }
 
+test "a rise that's twice as likely to be rejected counts twice" {
+  twice = scale_of([(1.0, 0.25), (1.0, 0.25), (1e6, 0.25)])
+  expect (scale_of([(1.0, 0.5), (1e6, 0.25)]) / twice).is_near(1.0, 1e-12)
+}
+
 test "one huge penalty doesn't carry off the scale" {
   var samples = List.filled(15, (1.0, 1.0))
   samples.push((1e200, 1.0))

@@ -19,7 +19,7 @@ pub type Round {
   pub readonly round_trips: Size,
   ladder: Ladder,
   // The scale of the energies that the top gap rejected, or zero if it wasn't measured.
-  top_scale: F64,
+  internal readonly top_scale: F64,
 }
   claim @rejection_rates.size == @ladder.size() - 1
   claim every rate in @rejection_rates { 0.0 <= rate <= 1.0 }
@@ -67,7 +67,7 @@ pub type Tally {
   pub readonly steps: Size = 0,
   pub readonly round_trips: Size = 0,
   pub readonly rejections: List<F64>,
-  top_rises: Rises = Rises.new(),
+  pub readonly top_rises: Rises = Rises.new(),
 }
   claim every total in @rejections { is_possible_total(total, @steps) }
 
@@ -85,6 +85,7 @@ pub fn Tally.record(edit self, swap_chances: [Chance], ended_trip: Bool) {
   claim @gaps() == (old self).gaps() and @steps == old @steps + 1
   claim @rounds_finished == old @rounds_finished and @length == old @length
   claim @round_trips == old @round_trips + if ended_trip { 1 } else { 0 }
+  claim identical(@top_rises, old @top_rises)
   claim every gap, chance in swap_chances {
     identical(@rejections[gap], (old @rejections)[gap] + (1.0 - chance))
   }
@@ -132,6 +133,8 @@ pub fn Tally.finish_if_due(edit self, measured: Ladder) -> Round? {
       and round.round_trips == old @round_trips
       and @round_trips == 0
       and identical(round.ladder, measured)
+      and identical(round.top_scale, (old @top_rises).scale())
+      and identical(@top_rises, Rises.new())
   }
 
   claim if result is some(round) {

@@ -10,6 +10,7 @@ import ./advice
 import ./ladder { Ladder }
 import ./metropolis { Chance, Contender }
 import ./placement { Placement }
+import ./rises { Rises }
 import ./rounds { Tally }
 import ./trips { Ends, Trips }
 
@@ -222,6 +223,18 @@ pub fn Tuner.step(edit self, energies: [F64], draws: [F64]) -> List<Swap> fails 
     }
   }
 
+  // The top gap's scale comes from that round alone too, whether or not the ladder is frozen.
+  claim if succeeds {
+    top_rises = (old self).top_rises_after(energies)
+    if ends_round {
+      @last_round is some(round)
+        and identical(round.top_scale, top_rises.scale())
+        and identical(@tally.top_rises, Rises.new())
+    } else {
+      identical(@tally.top_rises, top_rises)
+    }
+  }
+
   // Every round's end moves an unfrozen ladder to what that round suggests.
   claim if succeeds and ends_round {
     @last_round is some(round)
@@ -324,6 +337,7 @@ spec fn Tuner.is_new(self, first_round_steps: Int) -> Bool {
     and @round_start() == 0
     and @trips_before_round() == 0
     and @tally.rejections.all(total => total == 0.0)
+    and identical(@tally.top_rises, Rises.new())
     and @round_end() == first_round_steps
     and every copy_id in 0..@copies() { @rung_of(copy_id) == copy_id }
 }
@@ -387,4 +401,15 @@ spec fn Tuner.chance_across(self, gap: Int, energies: [F64]) -> F64 {
   cold = Contender { temperature: @temperatures()[gap], energy: energies[@copy_at(gap)] }
   hot = Contender { temperature: @temperatures()[gap + 1], energy: energies[@copy_at(gap + 1)] }
   metropolis.swap_chance(cold, hot)
+}
+
+// Below an infinite rung, each step's rise is weighted by the chance that its swap is rejected.
+spec fn Tuner.top_rises_after(self, energies: [F64]) -> Rises {
+  require energies.size == @copies()
+
+  top = @copies() - 1
+  if @temperatures()[top].is_finite() { return @tally.top_rises }
+
+  rise = energies[@copy_at(top)] - energies[@copy_at(top - 1)]
+  @tally.top_rises.after(rise, 1.0 - @chance_across(top - 1, energies))
 }

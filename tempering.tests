@@ -163,6 +163,13 @@ test "below an infinite rung, the ladder moves to the scale of the last round's 
   expect tuner.temperatures()[1] == 2.0 * moved
 }
 
+test "rises that the top gap would accept don't drag its scale down" {
+  var tuner = Tuner.from_temperatures([1.0, 2.0, F64.infinity()])
+  tuner.run_with_rung_energies(15, [0.0, 0.0, 1e-12])
+  tuner.run_with_rung_energies(1, [0.0, 0.0, 1e12])
+  expect tuner.temperatures()[1].is_near((2e12 * F64(1).exp()).sqrt(), 1e-2)
+}
+
 test "rungs that have no room to move stay put, and move again once they do" {
   crowded = [1.0, 1.0 + F64.epsilon(), 4.0]
   var tuner = Tuner.from_temperatures(crowded, first_round_steps: 1)
