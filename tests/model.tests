@@ -1,5 +1,5 @@
 // Compares the tuner with a plain model, which shares none of its code. The model takes its
-// temperatures from the tuner, since tuning.tests judges those.
+// temperatures from the tuner, since respacing.tests and tuning.tests judge those.
 
 import random
 import tempering { Swap, Tuner }

@@ -1,0 +1,69 @@
+// Judges each new ladder by the reports that led to it, and shares no code with the tuner. The
+// tuner goes from a share of the rejections to a temperature, so this goes the other way.
+
+import random
+import tempering { Tuner }
+
+// The ladder that a round ran on, and the energy on each rung at each of its steps.
+data Record { temperatures: List<F64>, steps: List<List<F64>> = [] }
+
+fn Record.rejection(self, gap: Int, energies: [F64]) -> F64 {
+  inverse_step = 1.0 / @temperatures[gap] - 1.0 / @temperatures[gap + 1]
+  1.0 - min(1.0, (inverse_step * (energies[gap] - energies[gap + 1])).exp())
+}
+
+// The typical rise that a gap rejected, or zero if it rejected none.
+fn Record.scale(self, gap: Int) -> F64 {
+  rejected = @steps.filter(energies => @rejection(gap, energies) > 0.0)
+  if rejected.is_empty() { return 0.0 }
+
+  weights = rejected.sum(energies => @rejection(gap, energies))
+  powers = rejected.sum(energies => {
+    @rejection(gap, energies) / (energies[gap + 1] - energies[gap]).pow(1.0 / 16.0)
+  })
+
+  (weights / powers).powi(16)
+}
+
+// How much of a gap lies below a temperature, from 0 to 1.
+fn Record.share_below(self, gap: Int, temperature: F64) -> F64 {
+  (cold, hot) = (@temperatures[gap], @temperatures[gap + 1])
+  if temperature <= cold { return 0.0 }
+  if temperature >= hot { return 1.0 }
+  if hot.is_finite() { return (temperature / cold).ln() / (hot / cold).ln() }
+
+  bend = max(cold, @scale(gap))
+  below_bend = (min(temperature, bend) / cold).ln()
+  above_bend = 1.0 - bend / max(temperature, bend)
+  (below_bend + above_bend) / ((bend / cold).ln() + 1.0)
+}
+
+fn Record.rejections_below(self, temperature: F64) -> F64 {
+  var total = 0.0
+  for gap in 0..@temperatures.size - 1 {
+    total += @share_below(gap, temperature) * @steps.sum(energies => @rejection(gap, energies))
+  }
+
+  total
+}
+
+type Copies = Int where 3 <= it <= 8
+
+test "each new rung has its share of the round's rejections below it" (copies: Copies, seed: u32) {
+  hottest = each(1e4, F64.infinity())
+  var tuner = Tuner.new(1.0, hottest, copies, first_round_steps: 1), rng = random.new(seed)
+  for round in 0..7 {
+    var record = Record { temperatures: tuner.temperatures() }
+    for _ in 0..1 << round {
+      // These differ so widely in size that some rises are nearly always accepted, and some never.
+      energies = List.filled_by(copies, _ => F64(10).pow(8.0 * rng.float() - 2.0))
+      record.steps.push(List.filled_by(copies, rung => energies[tuner.copy_at(rung)]))
+      _ = tuner.step(energies, List.filled_by(copies / 2, _ => rng.float()))
+    }
+
+    share = record.rejections_below(hottest) / F64(copies - 1)
+    for rung, temperature in tuner.temperatures() {
+      expect record.rejections_below(temperature).is_near(share * F64(rung), 1e-6)
+    }
+  }
+}
