@@ -1,7 +1,5 @@
 // The Metropolis rule, which decides swaps so that each rung goes on sampling its own temperature.
 
-pub type Chance = F64 where 0.0 <= it <= 1.0
-
 // A copy as the rule sees it.
 pub data Contender { temperature: F64, energy: F64 }
 

@@ -3,7 +3,6 @@
 
 import ./advice { Advice }
 import ./ladder { Ladder, LadderError }
-import ./metropolis { Chance }
 import ./rises { Rises }
 
 pub type RoundLength = Int where it >= 1
@@ -28,7 +27,12 @@ pub type Round {
 pub fn Round.temperatures(self) -> [F64] { @ladder.temperatures }
 
 // How many copies are worth running between these two ends.
-pub fn Round.advice(self) -> Advice { advice.from_rejection_rates(@rejection_rates) }
+pub fn Round.advice(self) -> Advice {
+  claim 2 <= result.copies() < 2 * @temperatures().size
+  claim (result is :at_least(_)) == @rejection_rates.any(rate => rate > 0.75)
+
+  advice.from_rejection_rates(@rejection_rates)
+}
 
 // Returns temperatures for any number of copies between the same two ends, spaced by what this
 // round measured. To act on the advice, start a new Tuner from them.
@@ -79,8 +83,9 @@ pub fn Tally.gaps(self) -> Size { @rejections.size }
 
 // Adds one step. This counts the chance of a rejection and not whether one happened, and does so
 // for the gaps that had no turn too. The mean is the same, with far less noise.
-pub fn Tally.record(edit self, swap_chances: [Chance], ended_trip: Bool) {
+pub fn Tally.record(edit self, swap_chances: [F64], ended_trip: Bool) {
   require swap_chances.size == @gaps()
+  proved require every chance in swap_chances { 0.0 <= chance <= 1.0 }
 
   claim @gaps() == (old self).gaps() and @steps == old @steps + 1
   claim @rounds_finished == old @rounds_finished and @length == old @length

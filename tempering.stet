@@ -8,7 +8,7 @@ pub module
 
 import ./advice
 import ./ladder { Ladder }
-import ./metropolis { Chance, Contender }
+import ./metropolis { Contender }
 import ./placement { Placement }
 import ./rises { Rises }
 import ./rounds { Tally }
@@ -250,6 +250,10 @@ pub fn Tuner.step(edit self, energies: [F64], draws: [F64]) -> List<Swap> fails 
   @check_report(energies, draws)
   chances = @swap_chances(energies)
   if not @ladder.hottest().is_finite() { @measure_top_gap(energies, chances) }
+
+  // Settling this before the swaps keeps the proof short.
+  prove identical(@tally.top_rises, (old self).top_rises_after(energies))
+
   swaps = @placement.swap_across(choose_gaps(chances, draws, @steps))
   ended_trip = @trips.observe(coldest: @copy_at(0), hottest: @copy_at(@copies() - 1))
   @tally.record(chances, ended_trip)
@@ -263,7 +267,7 @@ pub fn Tuner.step(edit self, energies: [F64], draws: [F64]) -> List<Swap> fails 
 }
 
 // This has to come before the swaps, while the copies are still where they found these energies.
-fn Tuner.measure_top_gap(edit self, energies: [F64], chances: [Chance]) {
+fn Tuner.measure_top_gap(edit self, energies: [F64], chances: [F64]) {
   proved require energies.size == @copies() and chances.size == @copies() - 1
 
   gap = @copies() - 2
@@ -292,15 +296,17 @@ fn Tuner.check_report(self, energies: [F64], draws: [F64]) fails ReportError {
 }
 
 // Returns the chance of a swap across each gap.
-fn Tuner.swap_chances(self, energies: [F64]) -> List<Chance> {
+fn Tuner.swap_chances(self, energies: [F64]) -> List<F64> {
   proved require energies.size == @copies()
 
-  List.filled_by(@copies() - 1, gap => {
-    chance = metropolis.swap_chance(@contender(gap, energies), @contender(gap + 1, energies))
-
-    // The prover can't follow `exp`, so the proofs about rejection rates start from this check.
-    Chance.of(chance) else panic("a chance is from 0 to 1")
+  chances = List.filled_by(@copies() - 1, gap => {
+    metropolis.swap_chance(@contender(gap, energies), @contender(gap + 1, energies))
   })
+
+  // The prover can't follow `exp`, so the proofs about rejection rates start from this check.
+  // Inside the loop above, it would make a step take over 50% longer.
+  if not chances.all(chance => 0.0 <= chance <= 1.0) { panic("a chance is from 0 to 1") }
+  chances
 }
 
 fn Tuner.contender(self, rung: Int, energies: [F64]) -> Contender {
@@ -312,7 +318,7 @@ fn Tuner.contender(self, rung: Int, energies: [F64]) -> Contender {
 // Even gaps take their turn on even steps, and odd gaps on odd ones. Don't pick them at random:
 // with strict turns, a copy keeps going the same way until it's rejected, and so it crosses the
 // ladder far sooner than by a random walk.
-fn choose_gaps(chances: [Chance], draws: [F64], step: Size) -> List<Bool> {
+fn choose_gaps(chances: [F64], draws: [F64], step: Size) -> List<Bool> {
   proved require draws.size == (chances.size + 1) / 2
 
   List.filled_by(chances.size, gap => {
