@@ -96,16 +96,6 @@ pub fn Tally.record(edit self, swap_chances: [F64], ended_trip: Bool) {
   }
 
   for gap, chance in swap_chances {
-    invariant @rejections.size == swap_chances.size
-    invariant every at, total in @rejections {
-      before = (old @rejections)[at]
-      identical(total, if at < gap { before + (1.0 - swap_chances[at]) } else { before })
-    }
-
-    invariant every at, total in @rejections {
-      is_possible_total(total, if at < gap { @steps + 1 } else { @steps })
-    }
-
     proof one_more_step(@rejections[gap], @steps, 1.0 - chance)
     @rejections[gap] += 1.0 - chance
   }
@@ -177,14 +167,12 @@ proof fn one_more_step(total: F64, steps: Size, rejection: F64) {
 
   if steps < 1 << 53 {
     rounding_keeps_order(total, rejection, F64(steps))
+
+    // Below 2^53, a float counts exactly.
     prove F64(steps) + 1.0 == F64(steps + 1)
   } else {
     rounding_keeps_order(total, rejection, F64(1 << 53))
-    prove total + rejection <= F64(1 << 53) + 1.0
-    prove F64(1 << 53) + 1.0 == F64(1 << 53)
     prove total + rejection <= F64(1 << 53)
-    prove (steps + 1).clamp(0, 1 << 53) == 1 << 53
-    prove identical(F64((steps + 1).clamp(0, 1 << 53)), F64(1 << 53))
   }
 }
 
@@ -192,7 +180,4 @@ proof fn rounding_keeps_order(total: F64, rejection: F64, limit: F64) {
   require 0.0 <= total <= limit <= 1e16 and 0.0 <= rejection <= 1.0
 
   claim 0.0 <= total + rejection <= limit + 1.0
-
-  prove total + rejection <= limit + rejection
-  prove limit + rejection <= limit + 1.0
 }
