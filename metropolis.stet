@@ -21,6 +21,7 @@ pub fn swap_chance(cold: Contender, hot: Contender) -> F64 {
 
 // Decides a swap by a uniform random number from 0 to 1.
 pub fn is_accepted(chance: F64, draw: F64) -> Bool {
+  claim if chance != 1.0 { result == (draw < chance) }
   claim if chance == 1.0 { result }
   claim if chance == 0.0 and draw >= 0.0 { not result }
 

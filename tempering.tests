@@ -145,6 +145,25 @@ test "late rounds respace the ladder just as early ones do" {
   }
 }
 
+test "even the rarest rejections move the ladder" {
+  var tuner = Tuner.from_temperatures([1.0, 4.0, 64.0])
+  tuner.run_with_rung_energies(16, [0.0, 0.0, each(1e-3, 1e-8, 1e-14)])
+  expect tuner.temperatures() == [1.0, 16.0, 64.0]
+}
+
+test "a ladder of many thousands of rungs is respaced too" {
+  // Only the lower half of the ladder rejects, so every rung moves into that.
+  gaps = 100_000
+  var tuner = Tuner.new(1.0, 100.0, gaps + 1, first_round_steps: 1)
+  energies =
+    List.filled_by(gaps + 1, rung => { tuner.temperatures()[min(rung, gaps / 2)] * F64(gaps) })
+
+  tuner.run_with_rung_energies(1, energies)
+  for rung in 0..gaps {
+    expect tuner.temperatures()[rung].log10().is_near(F64(rung) / F64(gaps), 1e-9)
+  }
+}
+
 test "a round with no rejections leaves the ladder exactly as it is" {
   temperatures = [1e-300, 0.1, 0.3, 0.7, 1.1, 1e5, each(1e300, F64.infinity())]
   var tuner = Tuner.from_temperatures(temperatures)
@@ -202,6 +221,15 @@ test "a frozen ladder is still measured, and its copies still travel" {
   tuner.freeze()
   tuner.run_with_rung_energies(48, [0.0; 3])
   expect tuner.rounds_finished() == 2 and tuner.finished_round().round_trips == 16
+}
+
+test "a frozen ladder's round suggests what an unfrozen one would have moved to" {
+  var tuner = Tuner.from_temperatures([1.0, 2.0, F64.infinity()])
+  var frozen = copy tuner
+  frozen.freeze()
+  tuner.run_with_rung_energies(16, [0.0, 1.0, 1e12])
+  frozen.run_with_rung_energies(16, [0.0, 1.0, 1e12])
+  expect frozen.finished_round().temperatures_for(3) == tuner.temperatures()
 }
 
 test "a round suggests temperatures for another number of copies" {
