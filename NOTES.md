@@ -11,11 +11,11 @@ None.
 5. Once I freeze the tuning, no report ever changes the ladder.
 6. Swaps don't bias my search: on a frozen ladder, each rung still samples its own temperature.
 7. A report that's refused changes nothing.
+8. Only I freeze the tuning. Until I do, every round's end moves the ladder to what that round suggests, unless the new rungs would be too close to tell apart.
 
 ## Other rules that a user would notice
 - An energy and a score are one thing, and lower is better.
 - A gap's observed swap rate is its mean chance of a swap, worked out from the reported energies at every step, and not a count of the swaps that were made.
-- Only the user freezes the tuning. The package never does it by itself.
 - Copy `i` starts on rung `i`. Gap `g` lies between rungs `g` and `g + 1`, and the even gaps have the first turn. So with two copies, every second step has no swap.
 - A step always takes `copies / 2` random numbers, rounded down. Gap `g` uses number `g / 2`, so the last is sometimes unused.
 - A swap is made if its random number is below its chance. A certain swap is made even if the number is exactly 1. Equal energies always swap, even infinite ones.

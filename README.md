@@ -53,7 +53,7 @@ Copies and rungs are numbered from 0, and rung 0 is the coldest. Lower energies 
 | `rounds_finished()`, `last_round` | How far tuning has come, and what the latest round measured. |
 | `freeze()` | Stops respacing for good. Swaps and measuring carry on. |
 
-The first round has 16 steps, or the `first_round_steps` that you pass to either constructor, and each later one is twice as long. The ladder is respaced as each ends. It's tuned once a round's `rejection_rates` are about equal, which typically takes 6 to 10 rounds. That goes for an infinite hottest temperature too, since the tuner finds the scale of your energies from your reports.
+The first round has 16 steps, or the `first_round_steps` that you pass to either constructor, and each later one is twice as long. The ladder is respaced as each ends. It's tuned once a round's `rejection_rates` are about equal, which typically takes 6 to 10 rounds. That goes for an infinite hottest temperature too, since the tuner finds the scale of your energies from your reports. A slow search can take a few rounds more, since its rates only settle once its copies have caught up with their temperatures. If a finite hottest temperature is many powers of ten hotter than it needs to be, the top two gaps can turn uneven again even in a late round. Lower it, or use infinity.
 
 | On a `Round` | What it gives |
 |-|-|
@@ -79,18 +79,29 @@ Tuning for longer won't help, and nor will more copies, though the advice stays 
 - The coldest and hottest temperatures are the ones that you gave, and never move.
 - Every copy holds exactly one rung, and every rung has exactly one copy.
 - In a step, a copy joins at most one swap, with its neighbor. The swaps that are returned are exactly the moves that were made.
-- Even and odd gaps take turns, and a gap swaps exactly when it's its turn and the swap rule accepts it. That rule always accepts a hotter state whose energy is no higher. Its chance for a worse state is only tested.
-- Once the tuner is frozen, it stays frozen, and no call changes the ladder. Before that, the ladder only changes when a round ends.
+- Even and odd gaps take turns. On its turn, a gap swaps exactly when its random number is below its chance, or that chance is 1, as it always is for a hotter state whose energy is no higher. The chance for a worse state is only tested.
+- A new tuner isn't frozen, and only `freeze()` freezes it. Then it stays frozen, and no call changes the ladder.
+- Until then, every round's end moves the ladder to that round's `temperatures_for(copies())`, or leaves it if that fails. The ladder changes at no other time. A suggestion depends only on the round's ladder and what it measured. Where it puts the rungs, and that it only fails when they have no room, are only tested.
+- The first round has the steps that you asked for, and each later one has twice as many as the one before, frozen or not.
+- A copy's count of round trips is how often it has gone from the hottest rung to the coldest and back. The total is the sum of those counts, and a round's count is of the trips that ended in it.
+- A gap's rejection rate is its mean chance of a rejection in that round alone, as floats add it up. It's always from 0 to 1, given that each chance is, which is checked at every step.
+- Below an infinite temperature, the scale of the energies comes from that round alone, with each rise weighted by its chance of being rejected, and forbidden states left out. The formula that turns those into one scale is only tested.
+- The advice is for at least 2 copies, and for fewer than twice as many as were run. It's `:at_least` exactly when some rate is over 75%. The count itself is only tested.
 - A report is refused exactly when it has the wrong number of energies or draws, a NaN, or a draw outside 0 to 1. A refused report changes nothing.
 
+These are about calls that return, so they don't rule out the panics below.
+
 ## What's only tested
-- Swaps don't bias the search. That's checked by detailed balance, and by comparing each rung's samples with its exact distribution.
-- Rejection rates, round lengths and round trips agree with a plain model.
+- Swaps don't bias the search. That's checked by detailed balance, and by comparing each rung's samples with its exact distribution, in a slow search of a double well too.
+- A swap's chance is from 0 to 1, for any energies. The prover can't follow `exp` or `pow`.
+- `Tuner.new` starts with equal ratios, and accepts any two proper ends that have room for the rungs.
+- Each new rung has its share of the round's rejections below it, as worked out separately from the reports. A round with no rejections leaves the ladder exactly as it is.
 - Respacing evens out the rejections, on landscapes whose best ladder is known and on one with a phase change.
-- An infinite hottest temperature tunes about as quickly as a well-chosen finite one, on posteriors of many widths and in many units, and so do the temperatures that a round suggests.
-- A round's suggestion for its own number of copies is the ladder that tuning moves to.
+- A search that takes one small move between reports ends up near the same ladder as one with independent energies. It does so from a good start or a bad one, and after a copy has been stuck for eight rounds.
+- An infinite hottest temperature tunes about as quickly as a well-chosen finite one, on posteriors of many widths and in many units, and so do the temperatures that a round suggests. That comparison uses independent energies.
 - A top gap that can't be closed shows the signs above, and states still make round trips.
 - The advice settles on the same count from too few copies or too many, and beats half or twice that count.
-- Rejection rates stay between 0 and 1 for any energies. The advice relies on that.
 
-A copy or a rung that doesn't exist, or a first round of no steps, is checked at run time, and panics.
+## What's checked at run time
+- A copy or a rung that doesn't exist, or a first round of no steps, panics.
+- A step panics if a swap's chance isn't from 0 to 1, and `advice()` does if the rates add up to more than they could. Either would be a bug in this package.
