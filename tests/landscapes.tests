@@ -10,6 +10,9 @@ pub type Landscape =
   | normal(deviation: F64)
   // Like `normal(3.0)`, but it melts at temperature 1, where its energy jumps by this much.
   | melting(latent_heat: F64)
+  // This many switches, each of which costs 1 if it's on. Below a temperature of about 0.1 they're
+  // all off, so colder rungs are all alike.
+  | switches(count: Int)
   | posterior(Posterior)
   // Like that, but nine in ten of the states at an infinite temperature have this energy.
   | mostly_forbidden(Posterior, energy: F64)
@@ -24,6 +27,19 @@ fn Posterior.sample(self, temperature: F64, edit rng: Rng) -> F64 {
   @lowest + 0.5 * squares / (1.0 / temperature + 1.0 / (@unit * @width.powi(2)))
 }
 
+// Draws from the binomial distribution, by walking up it until a uniform number is used up.
+fn sample_switches(count: Int, temperature: F64, edit rng: Rng) -> F64 {
+  odds = (-1.0 / temperature).exp()
+  var on = 0, chance = (1.0 + odds).powi(-count), left = rng.float()
+  while left >= chance and on < count {
+    left -= chance
+    chance *= odds * F64(count - on) / F64(on + 1)
+    on += 1
+  }
+
+  F64(on)
+}
+
 fn Landscape.sample(self, temperature: F64, edit rng: Rng) -> F64 {
   match self {
     :normal(deviation) => deviation * (rng.normal() - deviation / temperature)
@@ -31,6 +47,7 @@ fn Landscape.sample(self, temperature: F64, edit rng: Rng) -> F64 {
       is_molten = rng.chance(1.0 / (1.0 + (latent_heat * (1.0 / temperature - 1.0)).exp()))
       3.0 * (rng.normal() - 3.0 / temperature) + if is_molten { latent_heat } else { 0.0 }
     }
+    :switches(count) => sample_switches(count, temperature, edit rng)
     :posterior(posterior) => posterior.sample(temperature, edit rng)
     :mostly_forbidden(posterior, energy) => {
       is_forbidden = not temperature.is_finite() and rng.chance(0.9)
@@ -48,4 +65,10 @@ pub fn Landscape.run(self, edit tuner: Tuner, rounds: Int, edit rng: Rng) -> Rou
   }
 
   tuner.last_round else panic("a round has just finished")
+}
+
+// How much more the worst gap rejected than the best.
+pub fn unevenness(round: Round) -> F64 {
+  rates = round.rejection_rates.sorted()
+  rates[rates.size - 1] - rates[0]
 }

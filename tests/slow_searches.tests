@@ -4,7 +4,7 @@
 
 import random { Rng }
 import tempering { Round, Tuner }
-import ./landscapes { Landscape, Posterior }
+import ./landscapes { Landscape, Posterior, unevenness }
 
 const infinity = F64.infinity()
 const prior_width = 100.0
@@ -62,11 +62,6 @@ fn Search.step(edit self) {
 fn Search.run_through_round(edit self, number: Int) -> Round {
   while @tuner.rounds_finished() < number { @step() }
   @tuner.last_round else panic("a round has just finished")
-}
-
-fn unevenness(round: Round) -> F64 {
-  rates = round.rejection_rates.sorted()
-  rates[rates.size - 1] - rates[0]
 }
 
 // The largest ratio between a finite rung and the one that tuning finds from independent samples.
