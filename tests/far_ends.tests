@@ -35,3 +35,29 @@ test "the temperatures suggested for more copies waste none on a far end" {
   var larger = Tuner.from_temperatures(suggested, first_round_steps: 4096)
   expect unevenness(landscape.run(edit larger, 1, edit rng)) < 0.15
 }
+
+type Switches = Int where 20 <= it <= 100
+type Near = Int where 0 <= it <= 30
+type Far = Int where 0 <= it <= 300
+
+// Returns how uneven rounds 7 and 8 are, with about as many copies as are worth running. The ends
+// are these many powers of ten beyond the temperatures that matter.
+fn late_unevenness(switches: Switches, too_cold: Int, too_hot: Int, seed: u32) -> (F64, F64) {
+  coldest = 0.1 / F64(10).powi(too_cold)
+  hottest = 10.0 * F64(10).powi(too_hot)
+  var rng = random.new(seed), tuner = Tuner.new(coldest, hottest, 2 + 3 * switches.isqrt() / 2)
+  landscape = Landscape.switches(switches)
+  seventh = landscape.run(edit tuner, 7, edit rng)
+  (unevenness(seventh), unevenness(landscape.run(edit tuner, 1, edit rng)))
+}
+
+test "an even ladder stays even" (switches: Switches, too_cold: Far, too_hot: Far, seed: u32) {
+  (seventh, eighth) = late_unevenness(switches, too_cold, too_hot, seed)
+  if seventh < 0.1 { expect eighth < 0.2 }
+}
+
+// Further out it can take longer, or fail altogether.
+test "a ladder is even by round 8" (switches: Switches, too_cold: Near, too_hot: Near, seed: u32) {
+  (_, eighth) = late_unevenness(switches, too_cold, too_hot, seed)
+  expect eighth < 0.2
+}
