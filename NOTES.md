@@ -23,5 +23,6 @@ None.
 - Respacing uses only the round that has just ended, and comes after that step's swaps. Copies keep their rungs. A round with no rejections leaves the ladder as it is.
 - New rungs are interpolated in the logarithm of the temperature. Next to an infinite temperature, that holds up to the scale of the energies, and from there on they're interpolated in its inverse. The starting ladder has no scale, so it's all in the inverse.
 - That scale is a typical amount by which the hottest copy's energy was above its neighbor's, in the swaps that the round would have rejected. It's measured on a frozen ladder too. An amount of 10^300 or more counts as a forbidden state, and is left out.
+- Where a finite gap's neighbor rejects more densely than it does, its rejections are taken to lie next to that neighbor, at the neighbor's density, and the rest of the gap counts as empty. A gap with two neighbors gives half of its rejections to each. For this a rate `r` counts as `-ln(1 - r)`, so a gap that rejects everything is split evenly.
 - Freezing in the middle of a round keeps the ladder that's in use. Rounds go on doubling afterward, so `last_round` changes less and less often.
 - The advice aims at the most round trips for each copy that's run, and not at the most at any cost. It's twice the sum of the rejection rates, rounded, plus one, and never under 2. It says `at_least` if any rate is over 75%.

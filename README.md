@@ -53,7 +53,7 @@ Copies and rungs are numbered from 0, and rung 0 is the coldest. Lower energies 
 | `rounds_finished()`, `last_round` | How far tuning has come, and what the latest round measured. |
 | `freeze()` | Stops respacing for good. Swaps and measuring carry on. |
 
-The first round has 16 steps, or the `first_round_steps` that you pass to either constructor, and each later one is twice as long. The ladder is respaced as each ends. It's tuned once a round's `rejection_rates` are about equal, which typically takes 6 to 10 rounds. That goes for an infinite hottest temperature too, since the tuner finds the scale of your energies from your reports. A slow search can take a few rounds more, since its rates only settle once its copies have caught up with their temperatures. If a finite hottest temperature is many powers of ten hotter than it needs to be, the top two gaps can turn uneven again even in a late round. Lower it, or use infinity.
+The first round has 16 steps, or the `first_round_steps` that you pass to either constructor, and each later one is twice as long. The ladder is respaced as each ends. It's tuned once a round's `rejection_rates` are about equal, which typically takes 6 to 10 rounds. That goes for an infinite hottest temperature too, since the tuner finds the scale of your energies from your reports. A slow search can take a few rounds more, since its rates only settle once its copies have caught up with their temperatures. An end may be many powers of ten colder or hotter than it needs to be, such as 1e-9 for "about zero".
 
 | On a `Round` | What it gives |
 |-|-|
@@ -97,6 +97,7 @@ These are about calls that return, so they don't rule out the panics below.
 - `Tuner.new` starts with equal ratios, and accepts any two proper ends that have room for the rungs.
 - Each new rung has its share of the round's rejections below it, as worked out separately from the reports. A round with no rejections leaves the ladder exactly as it is.
 - Respacing evens out the rejections, on landscapes whose best ladder is known and on one with a phase change.
+- With ends that are up to 30 powers of ten further out than they need to be, and about the advised number of copies, the ladder is even by round 8. Once it's even it stays so, with ends up to 300 powers of ten out.
 - A search that takes one small move between reports ends up near the same ladder as one with independent energies. It does so from a good start or a bad one, and after a copy has been stuck for eight rounds.
 - An infinite hottest temperature tunes about as quickly as a well-chosen finite one, on posteriors of many widths and in many units, and so do the temperatures that a round suggests. That comparison uses independent energies.
 - A top gap that can't be closed shows the signs above, and states still make round trips.

@@ -79,7 +79,7 @@ pub fn Ladder.respaced(self, rejection_rates: [F64], size: Int, top_scale: F64 =
   var temperatures: List<F64> = [@coldest()]
   for rung in 1..size - 1 {
     distance = total * F64(rung) / F64(size - 1)
-    temperatures.push(@temperature_along(distances, distance, top_scale))
+    temperatures.push(@temperature_along(distances, distance, rejection_rates, top_scale))
   }
 
   temperatures.push(@hottest())
@@ -104,8 +104,14 @@ fn rung_distances(rejection_rates: [F64]) -> List<F64> {
 }
 
 // Returns the temperature at a distance that's short of the hottest rung's.
-fn Ladder.temperature_along(self, distances: [F64], distance: F64, top_scale: F64) -> F64 {
-  require distances.size == @size()
+fn Ladder.temperature_along(
+  self,
+  distances: [F64],
+  distance: F64,
+  rates: [F64],
+  top_scale: F64,
+) -> F64 {
+  require distances.size == @size() and rates.size == @size() - 1
 
   // This never finds a gap of no width, since that has no distance inside it.
   gap = distances[1..distances.size - 1].partition_point(start => start <= distance)
@@ -113,7 +119,47 @@ fn Ladder.temperature_along(self, distances: [F64], distance: F64, top_scale: F6
   (cold, hot) = (@temperatures[gap], @temperatures[gap + 1])
   if not hot.is_finite() { return interpolate_to_infinity(cold, top_scale, fraction) }
 
-  interpolate(cold, hot, fraction)
+  // Measure from the nearer rung, but not from an end of the ladder. Tuning draws the other rungs
+  // to where swaps are rejected, while an end may be far from there.
+  has_gap_below = gap > 0
+  has_gap_above = gap + 1 < rates.size
+  position = if has_gap_below and (fraction < 0.5 or not has_gap_above) {
+    fraction * @busy_part(gap, neighbor: gap - 1, rates, top_scale)
+  } else if has_gap_above {
+    1.0 - (1.0 - fraction) * @busy_part(gap, neighbor: gap + 1, rates, top_scale)
+  } else {
+    fraction
+  }
+
+  interpolate(cold, hot, position)
+}
+
+// Returns how much of a gap its rejections would fill, from 0 to 1, if they were as dense as its
+// neighbor's. A wide gap may reject nothing over most of its width. If its rejections were spread
+// over all of that, a little noise in the rates would throw a well-placed rung far into it.
+fn Ladder.busy_part(self, gap: Int, neighbor: Int, rates: [F64], top_scale: F64) -> F64 {
+  require rates.size == @size() - 1 and 0 <= gap < rates.size and 0 <= neighbor < rates.size
+
+  if rates[neighbor] == 0.0 { return 1.0 }
+
+  // A rate can't pass 1 however wide its gap is. This is about the rate while that's low, but has
+  // no limit, so a gap that rejects everything counts as busy all the way across.
+  rejections = -(-rates[gap]).log1p()
+  min(1.0, rejections / rates[neighbor] * @width(neighbor, top_scale) / @width(gap, top_scale))
+}
+
+// A gap's width, in the units that it's interpolated in.
+fn Ladder.width(self, gap: Int, top_scale: F64) -> F64 {
+  require 0 <= gap < @size() - 1
+
+  (cold, hot) = (@temperatures[gap], @temperatures[gap + 1])
+  if hot.is_finite() { log_ratio(cold, hot) } else { log_ratio(cold, max(cold, top_scale)) + 1.0 }
+}
+
+fn log_ratio(cold: F64, hot: F64) -> F64 {
+  // The ratio of distant temperatures can overflow, and close ones can have equal logarithms.
+  ratio = hot / cold
+  if ratio.is_finite() { ratio.ln() } else { hot.ln() - cold.ln() }
 }
 
 // Rejections depend mostly on the ratio of two temperatures, so this interpolates in the logarithm.
@@ -128,7 +174,7 @@ fn interpolate(cold: F64, hot: F64, fraction: F64) -> F64 {
 // The second part counts as one unit of the logarithm, which makes the two meet without a kink.
 fn interpolate_to_infinity(cold: F64, scale: F64, fraction: F64) -> F64 {
   rest = 1.0 - fraction
-  log_width = if scale > cold { scale.ln() - cold.ln() } else { 0.0 }
+  log_width = log_ratio(cold, max(cold, scale))
   width = log_width + 1.0
   if fraction * width < log_width {
     return interpolate(cold, scale, fraction * width / log_width)

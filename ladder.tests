@@ -70,7 +70,32 @@ fn Ladder.must_respace(self, rates: [F64], size: Int, top_scale: F64 = 0.0) -> L
 test "rungs move toward the gap that rejects the most" {
   ladder = Ladder.of([1.0, 2.0, 16.0])
   expect ladder.must_respace([0.25, 0.75], 3).is_near([1.0, 4.0, 16.0])
-  expect Ladder.of([1.0, 8.0, 9.0]).must_respace([0.75, 0.25], 3).is_near([1.0, 4.0, 9.0])
+  expect Ladder.of([1.0, 8.0, 16.0]).must_respace([0.75, 0.25], 3).is_near([1.0, 4.0, 16.0])
+
+  // Here the top gap's rejections are denser, so the rung leaves it more warily.
+  wary = Ladder.of([1.0, 8.0, 9.0]).must_respace([0.75, 0.25], 3)
+  expect wary.temperatures[1].is_near(8.0 / F64(1.125).pow(F64(4).ln() / 0.25 / 3.0), 1e-12)
+}
+
+test "a rung moves no further into a very wide gap than into a merely wide one" {
+  far = each(1e3, 1e9, 1e300)
+
+  // The wide gap has to give up a twelfth of its rejections, and its neighbor's ratio is 2.
+  ratio = F64(2).pow(-F64(0.4).ln() / 0.5 / 12.0)
+  down = Ladder.of([1.0 / far, 1.0, 2.0]).must_respace([0.6, 0.5], 3)
+  expect down.is_near([1.0 / far, 1.0 / ratio, 2.0])
+  expect Ladder.of([0.5, 1.0, far]).must_respace([0.5, 0.6], 3).is_near([0.5, ratio, far])
+}
+
+test "a gap that rejects everything is split evenly, however narrow its neighbors are" {
+  ladder = Ladder.of([0.999, 1.0, 1e3, 1001.0])
+  expect ladder.must_respace([0.5, 1.0, 0.5], 5).is_near([0.999, 1.0, F64(1e3).sqrt(), 1e3, 1001.0])
+}
+
+test "rungs leave a gap that's one float wide, whose rate is only a rounding error" {
+  next = F64(1e5).nextafter(F64.infinity())
+  respaced = Ladder.of([1.0, 10.0, 1e5, next]).must_respace([0.0, 0.9, 1e-16], 4).temperatures
+  expect respaced[2] < 0.9e5
 }
 
 test "rungs leave the gaps that reject nothing" {
@@ -113,14 +138,31 @@ data Gap { growth: u8, rejected: Percent }
 type Gaps = List<Gap> where 1 <= it.size <= 40
 type Rungs = Int where 2 <= it <= 60
 
-// The rejections between two temperatures, if each gap's are spread evenly over its logarithm.
-fn rejections_between(ladder: Ladder, rates: [F64], cold: F64, hot: F64) -> F64 {
+// The width, in the logarithm, that a gap's rejections would fill at the density of its neighbor's.
+fn busy_width(widths: [F64], rates: [F64], gap: Int, neighbor: Int) -> F64 {
+  if rates[neighbor] == 0.0 { return widths[gap] }
+  min(widths[gap], -(1.0 - rates[gap]).ln() * widths[neighbor] / rates[neighbor])
+}
+
+// The rejections below a temperature, if each gap's lie next to the rungs that it shares with
+// others.
+fn rejections_below(ladder: Ladder, rates: [F64], temperature: F64) -> F64 {
+  rungs = ladder.temperatures
+  widths = List.filled_by(rates.size, gap => (rungs[gap + 1] / rungs[gap]).ln())
   var total = 0.0
   for gap, rate in rates {
-    low = ladder.temperatures[gap]
-    high = ladder.temperatures[gap + 1]
-    overlap = (min(hot, high) / max(cold, low)).ln()
-    if overlap > 0.0 { total += rate * overlap / (high / low).ln() }
+    if rate == 0.0 { continue }
+    up = (temperature / rungs[gap]).ln()
+    down = (rungs[gap + 1] / temperature).ln()
+    total += rate * match (gap > 0, gap + 1 < rates.size) {
+      (false, false) => up / widths[gap]
+      (true, false) => (up / busy_width(widths, rates, gap, gap - 1)).clamp(0.0, 1.0)
+      (false, true) => (1.0 - down / busy_width(widths, rates, gap, gap + 1)).clamp(0.0, 1.0)
+      (true, true) => {
+        cold_half = (up / busy_width(widths, rates, gap, gap - 1)).clamp(0.0, 0.5)
+        cold_half + (0.5 - down / busy_width(widths, rates, gap, gap + 1)).clamp(0.0, 0.5)
+      }
+    }
   }
 
   total
@@ -138,6 +180,7 @@ test "each new gap gets an equal share of the rejections" (gaps: Gaps, size: Run
 
   respaced = ladder.must_respace(rates, size).temperatures
   for gap in 0..size - 1 {
-    expect rejections_between(ladder, rates, respaced[gap], respaced[gap + 1]).is_near(share, 1e-9)
+    below = rejections_below(ladder, rates, respaced[gap])
+    expect (rejections_below(ladder, rates, respaced[gap + 1]) - below).is_near(share, 1e-9)
   }
 }

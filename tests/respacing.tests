@@ -25,12 +25,34 @@ fn Record.scale(self, gap: Int) -> F64 {
   (weights / powers).powi(16)
 }
 
-// How much of a gap lies below a temperature, from 0 to 1.
+fn Record.rate(self, gap: Int) -> F64 {
+  @steps.sum(energies => @rejection(gap, energies)) / F64(@steps.size)
+}
+
+fn Record.width(self, gap: Int) -> F64 {
+  (cold, hot) = (@temperatures[gap], @temperatures[gap + 1])
+  if hot.is_finite() { (hot / cold).ln() } else { (max(cold, @scale(gap)) / cold).ln() + 1.0 }
+}
+
+// The width that a gap's rejections would fill at the density of its neighbor's.
+fn Record.busy_width(self, gap: Int, neighbor: Int) -> F64 {
+  if @rate(neighbor) == 0.0 or @rate(gap) == 0.0 { return @width(gap) }
+  min(@width(gap), -(1.0 - @rate(gap)).ln() * @width(neighbor) / @rate(neighbor))
+}
+
+// How much of a gap's rejections lie below a temperature, from 0 to 1.
 fn Record.share_below(self, gap: Int, temperature: F64) -> F64 {
   (cold, hot) = (@temperatures[gap], @temperatures[gap + 1])
   if temperature <= cold { return 0.0 }
   if temperature >= hot { return 1.0 }
-  if hot.is_finite() { return (temperature / cold).ln() / (hot / cold).ln() }
+  if hot.is_finite() {
+    (up, down) = ((temperature / cold).ln(), (hot / temperature).ln())
+    if gap == 0 { return max(1.0 - down / @busy_width(gap, gap + 1), 0.0) }
+    if gap == @temperatures.size - 2 { return min(up / @busy_width(gap, gap - 1), 1.0) }
+
+    cold_half = min(up / @busy_width(gap, gap - 1), 0.5)
+    return cold_half + max(0.5 - down / @busy_width(gap, gap + 1), 0.0)
+  }
 
   bend = max(cold, @scale(gap))
   below_bend = (min(temperature, bend) / cold).ln()

@@ -80,7 +80,7 @@ fn Search.distance_from_best_ladder(self) -> F64 {
 }
 
 test "a slow search ends up on the same ladder as a fast one, from a good start or a bad one" {
-  tuner = Tuner.new(1.0, each(finite_hottest, infinity), 8)
+  tuner = Tuner.new(1.0, each(finite_hottest, 1e30, infinity), 8)
   var search = Search.new(:posterior, tuner, start: each(0.0, prior_width), seed: each(1, 2))
   round = search.run_through_round(12)
   expect unevenness(round) < 0.12
