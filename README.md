@@ -81,7 +81,7 @@ Tuning for longer won't help, and nor will more copies, though the advice stays 
 - In a step, a copy joins at most one swap, with its neighbor. The swaps that are returned are exactly the moves that were made.
 - Even and odd gaps take turns. On its turn, a gap swaps exactly when its random number is below its chance, or that chance is 1, as it always is for a hotter state whose energy is no higher. The chance for a worse state is only tested.
 - A new tuner isn't frozen, and only `freeze()` freezes it. Then it stays frozen, and no call changes the ladder.
-- Until then, every round's end moves the ladder to that round's `temperatures_for(copies())`, or leaves it if that fails. The ladder changes at no other time. A suggestion depends only on the round's ladder and what it measured. Where it puts the rungs, and that it only fails when they have no room, are only tested.
+- Until then, every round's end moves the ladder to that round's `temperatures_for(copies())`, or leaves it if that fails. The ladder changes at no other time. A round's advice and suggestions depend only on its ladder and what it measured. Where a suggestion puts the rungs, and that it only fails when they'd be too close, are only tested.
 - The first round has the steps that you asked for, and each later one has twice as many as the one before, frozen or not.
 - A copy's count of round trips is how often it has gone from the hottest rung to the coldest and back. The total is the sum of those counts, and a round's count is of the trips that ended in it.
 - A gap's rejection rate is its mean chance of a rejection in that round alone, as floats add it up. It's always from 0 to 1, given that each chance is, which is checked at every step.

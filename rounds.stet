@@ -56,12 +56,15 @@ internal fn Round.respaced(self, size: Int) -> Ladder? {
   @ladder.respaced(@rejection_rates, size, @top_scale)
 }
 
-// A suggestion comes from what the round measured, and not from how early or late a round it was.
+// Advice and suggestions come from what a round measured, and not from how early or late it was.
 pub proof fn only_measurements_matter(a: Round, b: Round, size: Int) {
-  require size >= 2 and identical(a.ladder, b.ladder)
+  require identical(a.ladder, b.ladder)
   require identical(a.rejection_rates, b.rejection_rates) and identical(a.top_scale, b.top_scale)
 
-  claim identical(a.respaced(size), b.respaced(size))
+  claim a.advice() == b.advice()
+  claim if a.temperatures_for(size) returns first {
+    b.temperatures_for(size) returns second and identical(first, second)
+  }
 }
 
 // The running totals of the round that's under way.
