@@ -1,7 +1,7 @@
 # Notes
 
 ## Open questions about the spec
-None.
+- **May respacing use earlier rounds too?** Today it uses only the round that has just ended, and that's proved. So it can forget where a narrow band of rejections is, and leave a gap shut for good (README.md, "A wide gap that wanders"). On the tests' `melting(10_000.0)`, from 0.6 to 20 with 7 copies, most runs have no round trips in round 12, and the advice is only "at least 8". The alternative is to split each gap by what earlier rounds measured inside it. In a trial, that helped with sharp phase changes and huge penalties. But it kept the mistakes of a slow search's first rounds, and left a few ordinary runs with rates over 0.8 apart in round 12, where today's worst is 0.14. So it's left as it is.
 
 ## Rules that must always hold
 1. My temperatures are always positive and strictly ordered.

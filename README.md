@@ -53,13 +53,13 @@ Copies and rungs are numbered from 0, and rung 0 is the coldest. Lower energies 
 | `rounds_finished()`, `last_round` | How far tuning has come, and what the latest round measured. |
 | `freeze()` | Stops respacing for good. Swaps and measuring carry on. |
 
-The first round has 16 steps, or the `first_round_steps` that you pass to either constructor, and each later one is twice as long. The ladder is respaced as each ends. It's tuned once a round's `rejection_rates` are about equal, which typically takes 6 to 10 rounds. That goes for an infinite hottest temperature too, since the tuner finds the scale of your energies from your reports. A slow search can take a few rounds more, since its rates only settle once its copies have caught up with their temperatures. An end may be many powers of ten colder or hotter than it needs to be, such as 1e-9 for "about zero".
+The first round has 16 steps, or the `first_round_steps` that you pass to either constructor, and each later one is twice as long. The ladder is respaced as each ends. It's tuned once a round's `rejection_rates` are about equal, which typically takes 6 to 10 rounds. That goes for an infinite hottest temperature too, since the tuner finds the scale of your energies from your reports. A slow search can take a few rounds more, since its rates only settle once its copies have caught up with their temperatures. An end may be many powers of ten colder or hotter than it needs to be, such as 1e-9 for "about zero". The ladder moves after a round is measured, so look at the rates once more after you freeze.
 
 | On a `Round` | What it gives |
 |-|-|
 | `number`, `steps`, `temperatures()` | Which round it was, and the ladder that it ran on. |
 | `rejection_rates`, `round_trips` | What it measured. |
-| `advice()` | `:about(n)` copies, at which each gap would reject half of its swaps. That gives close to the most round trips for each copy. It's `:at_least(n)` if some gap was too wide to measure: tune for longer, or if the rates are already even, run `n` copies and ask again. Neither helps with [a top gap that can't be closed](#a-top-gap-that-cant-be-closed). |
+| `advice()` | `:about(n)` copies, at which each gap would reject half of its swaps. That gives close to the most round trips for each copy. It's `:at_least(n)` if some gap was too wide to measure: tune for longer, or if the rates are already even, run `n` copies and ask again. Neither helps with [a top gap that can't be closed](#a-top-gap-that-cant-be-closed), and [a wide gap that wanders](#a-wide-gap-that-wanders) needs more than `n`. |
 | `temperatures_for(copies)` | A tuned ladder of another size, to pass to `Tuner.from_temperatures`. For the round's own number of copies, it's the ladder that tuning moves to. |
 
 A step's time is linear in the copies, at 10 to 20 ns each, measured with 32 copies up to a million. The method is that of Syed, Bouchard-Côté, Deligiannidis and Doucet, "Non-reversible parallel tempering" (2022).
@@ -73,6 +73,17 @@ A forbidden state never moves down to take the place of an allowed one. So if ni
 - The gap just below the top one rejects less than the rest, often next to nothing.
 
 Tuning for longer won't help, and nor will more copies, though the advice stays `:at_least` if that rate is over 75%. The other gaps are still tuned, and the allowed states still make round trips, so freeze once the other rates have settled. For more trips, keep the hottest copy out of forbidden states, as your search does at a finite temperature.
+
+Under a finite hottest temperature, a copy that's stuck in a forbidden state rises to the top and stays there. The top gap then rejects everything, there are no round trips, and the rungs below it crowd upward. If they run out of room, the ladder stops moving and `temperatures_for` fails with `:too_crowded`. Tuning recovers once you put that copy in an allowed state.
+
+## A wide gap that wanders
+If many rejections come from one narrow band of temperatures, and there are few copies, the rungs can jump back and forth across that band and never settle. In late rounds one gap still rejects far more than the rest, but not always the same gap or by as much, and round trips are few or none. Tuning for longer may not help, and the advice is too low.
+
+| What causes it | What helped |
+|-|-|
+| A very sharp phase change | Three times the advised number of copies |
+| A huge penalty, such as 1e9, that's far above all the other energies | Twice the advised number of copies |
+| Two finite ends that are both far out, by some 80 powers of ten or more, or by 8 with only three copies | Twice as many copies. With 8 copies, an infinite hottest temperature did too |
 
 ## What's proved
 - The temperatures are always positive and strictly ordered. For a respacing, that holds because the new ladder is checked on every call, and the old one is kept if rounding made two rungs meet.
@@ -94,10 +105,10 @@ These are about calls that return, so they don't rule out the panics below.
 ## What's only tested
 - Swaps don't bias the search. That's checked by detailed balance, and by comparing each rung's samples with its exact distribution, in a slow search of a double well too.
 - A swap's chance is from 0 to 1, for any energies. The prover can't follow `exp` or `pow`.
-- `Tuner.new` starts with equal ratios, and accepts any two proper ends that have room for the rungs.
+- `Tuner.new` starts with equal ratios, and accepts proper ends. It can fail with `:too_crowded` if rungs would be within a few floats of each other, or past the largest float.
 - Each new rung has its share of the round's rejections below it, as worked out separately from the reports. A round with no rejections leaves the ladder exactly as it is.
-- Respacing evens out the rejections, on landscapes whose best ladder is known and on one with a phase change.
-- With ends that are up to 30 powers of ten further out than they need to be, and about the advised number of copies, the ladder is even by round 8. Once it's even it stays so, with ends up to 300 powers of ten out.
+- Respacing evens out the rejections, on landscapes whose best ladder is known and on one with a moderate phase change.
+- On a landscape that goes quiet at both ends, with about the advised number of copies, the ladder is even by round 8 if its ends are up to 30 powers of ten too far out. With ends up to 300 out, a ladder that's even in round 7 is still even in round 8.
 - A search that takes one small move between reports ends up near the same ladder as one with independent energies. It does so from a good start or a bad one, and after a copy has been stuck for eight rounds.
 - An infinite hottest temperature tunes about as quickly as a well-chosen finite one, on posteriors of many widths and in many units, and so do the temperatures that a round suggests. That comparison uses independent energies.
 - A top gap that can't be closed shows the signs above, and states still make round trips.

@@ -56,7 +56,7 @@ test "an even ladder stays even" (switches: Switches, too_cold: Far, too_hot: Fa
   if seventh < 0.1 { expect eighth < 0.2 }
 }
 
-// Further out it can take longer, or fail altogether.
+// Further out it can take longer, or fail altogether. See the open question in NOTES.md.
 test "a ladder is even by round 8" (switches: Switches, too_cold: Near, too_hot: Near, seed: u32) {
   (_, eighth) = late_unevenness(switches, too_cold, too_hot, seed)
   expect eighth < 0.2
