@@ -13,6 +13,9 @@ pub type Landscape =
   // This many switches, each of which costs 1 if it's on. Below a temperature of about 0.1 they're
   // all off, so colder rungs are all alike.
   | switches(count: Int)
+  // `switches(20)`, plus this penalty for a broken constraint. At a temperature T, the odds that
+  // it's broken are exp(20 - penalty / T) to 1.
+  | constrained(penalty: F64)
   | posterior(Posterior)
   // Like that, but nine in ten of the states at an infinite temperature have this energy.
   | mostly_forbidden(Posterior, energy: F64)
@@ -48,6 +51,10 @@ fn Landscape.sample(self, temperature: F64, edit rng: Rng) -> F64 {
       3.0 * (rng.normal() - 3.0 / temperature) + if is_molten { latent_heat } else { 0.0 }
     }
     :switches(count) => sample_switches(count, temperature, edit rng)
+    :constrained(penalty) => {
+      is_broken = rng.chance(1.0 / (1.0 + (penalty / temperature - 20.0).exp()))
+      sample_switches(20, temperature, edit rng) + if is_broken { penalty } else { 0.0 }
+    }
     :posterior(posterior) => posterior.sample(temperature, edit rng)
     :mostly_forbidden(posterior, energy) => {
       is_forbidden = not temperature.is_finite() and rng.chance(0.9)
