@@ -59,6 +59,24 @@ pub fn Ladder.coldest(self) -> F64 { @temperatures[0] }
 
 pub fn Ladder.hottest(self) -> F64 { @temperatures[@temperatures.size - 1] }
 
+// Returns the gaps that overlap a range of temperatures, as `from..to`.
+pub fn Ladder.gaps_between(self, cold: F64, hot: F64) -> (Int, Int) {
+  claim 0 <= result.0 <= result.1 < @size()
+
+  from = @temperatures[1..].partition_point(end => end <= cold)
+  (from, from + @temperatures[from..@size() - 1].partition_point(start => start < hot))
+}
+
+// Returns this ladder with a rung at each of these temperatures too, if it's between the ends.
+pub fn Ladder.with_rungs(self, extra: [F64]) -> Ladder {
+  claim result.coldest() == @coldest() and result.hottest() == @hottest()
+
+  var inner = (@temperatures + extra).filter(each => @coldest() < each < @hottest())
+  inner.sort_with((a, b) => a < b)
+  inner.dedup()
+  Ladder.of([@coldest()] + inner + [@hottest()]) catch _ { panic("the rungs have been sorted") }
+}
+
 // Returns a ladder of `size` rungs between the same two ends, on which every gap should reject as
 // many swaps as every other. `rejection_rates` has the rate that each of this ladder's gaps had.
 // `top_scale` is the scale of the energies that the top gap rejected, or zero if that's unknown. It
@@ -79,7 +97,11 @@ pub fn Ladder.respaced(self, rejection_rates: [F64], size: Int, top_scale: F64 =
   var temperatures: List<F64> = [@coldest()]
   for rung in 1..size - 1 {
     distance = total * F64(rung) / F64(size - 1)
-    temperatures.push(@temperature_along(distances, distance, rejection_rates, top_scale))
+
+    // This never finds a gap of no width, since that has no distance inside it.
+    gap = distances[1..distances.size - 1].partition_point(start => start <= distance)
+    fraction = (distance - distances[gap]) / (distances[gap + 1] - distances[gap])
+    temperatures.push(@temperature_in(gap, fraction, rejection_rates, top_scale))
   }
 
   temperatures.push(@hottest())
@@ -103,19 +125,11 @@ fn rung_distances(rejection_rates: [F64]) -> List<F64> {
   distances
 }
 
-// Returns the temperature at a distance that's short of the hottest rung's.
-fn Ladder.temperature_along(
-  self,
-  distances: [F64],
-  distance: F64,
-  rates: [F64],
-  top_scale: F64,
-) -> F64 {
-  require distances.size == @size() and rates.size == @size() - 1
+// Returns the temperature that has this fraction of a gap's rejections below it, going by the rates
+// of the gap and its neighbors.
+pub fn Ladder.temperature_in(self, gap: Int, fraction: F64, rates: [F64], top_scale: F64) -> F64 {
+  require rates.size == @size() - 1 and 0 <= gap < rates.size
 
-  // This never finds a gap of no width, since that has no distance inside it.
-  gap = distances[1..distances.size - 1].partition_point(start => start <= distance)
-  fraction = (distance - distances[gap]) / (distances[gap + 1] - distances[gap])
   (cold, hot) = (@temperatures[gap], @temperatures[gap + 1])
   if not hot.is_finite() { return interpolate_to_infinity(cold, top_scale, fraction) }
 
@@ -149,7 +163,7 @@ fn Ladder.busy_part(self, gap: Int, neighbor: Int, rates: [F64], top_scale: F64)
 }
 
 // A gap's width, in the units that it's interpolated in.
-fn Ladder.width(self, gap: Int, top_scale: F64) -> F64 {
+pub fn Ladder.width(self, gap: Int, top_scale: F64) -> F64 {
   require 0 <= gap < @size() - 1
 
   (cold, hot) = (@temperatures[gap], @temperatures[gap + 1])

@@ -63,6 +63,22 @@ test "rungs that can't be told apart are refused" {
   expect Ladder.of([1.0, 1.0 + F64.epsilon(), 2.0]).respaced([1.0, 0.0], 3) is none
 }
 
+test "a range of temperatures overlaps the gaps that it's in, but not those that it only touches" {
+  ladder = Ladder.of([1.0, 2.0, 4.0, F64.infinity()])
+  expect ladder.gaps_between(2.0, 4.0) == (1, 2) and ladder.gaps_between(2.5, 3.0) == (1, 2)
+  expect ladder.gaps_between(1.9, 4.1) == (0, 3)
+  expect ladder.gaps_between(1.0, 2.0) == (0, 1)
+  expect ladder.gaps_between(4.0, F64.infinity()) == (2, 3)
+}
+
+test "rungs are added in order, once each, and only between the ends" {
+  hottest = each(8.0, F64.infinity())
+  ladder = Ladder.of([1.0, 4.0, hottest])
+  extra = [5.0, 2.0, 4.0, 2.0, 1.0, 0.5, hottest, F64.infinity(), F64.nan()]
+  expect ladder.with_rungs(extra).temperatures == [1.0, 2.0, 4.0, 5.0, hottest]
+  expect ladder.with_rungs([]) == ladder
+}
+
 fn Ladder.must_respace(self, rates: [F64], size: Int, top_scale: F64 = 0.0) -> Ladder {
   @respaced(rates, size, top_scale) else panic("there should be room")
 }
