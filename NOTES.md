@@ -1,7 +1,7 @@
 # Notes
 
 ## Open questions about the spec
-- **May respacing use earlier rounds too?** Today it uses only the round that has just ended, and that's proved. So it can forget where a narrow band of rejections is, and leave a gap shut for good (README.md, "A wide gap that wanders"). On the tests' `melting(10_000.0)`, from 0.6 to 20 with 7 copies, most runs have no round trips in round 12, and the advice is only "at least 8". The alternative is to split each gap by what earlier rounds measured inside it. In a trial, that helped with sharp phase changes and huge penalties. But it kept the mistakes of a slow search's first rounds, and left a few ordinary runs with rates over 0.8 apart in round 12, where today's worst is 0.14. So it's left as it is.
+None.
 
 ## Rules that must always hold
 1. My temperatures are always positive and strictly ordered.
@@ -12,6 +12,10 @@
 6. Swaps don't bias my search: on a frozen ladder, each rung still samples its own temperature.
 7. A report that's refused changes nothing.
 8. Only I freeze the tuning. Until I do, every round's end moves the ladder to what that round suggests, unless the new rungs would be too close to tell apart.
+9. What earlier rounds measured never decides a swap, except through the temperatures. A round's rejection rates, round trips and advice come from that round alone.
+10. A suggestion depends only on the ladders that were run and what was measured on them. A round that I keep gives the same suggestions however far the tuner goes on.
+11. Old measurements give way to new ones, so none can spoil my ladder for good.
+12. What the tuner remembers grows with the rounds, and not with the steps.
 
 ## Other rules that a user would notice
 - An energy and a score are one thing, and lower is better.
@@ -20,7 +24,11 @@
 - A step always takes `copies / 2` random numbers, rounded down. Gap `g` uses number `g / 2`, so the last is sometimes unused.
 - A swap is made if its random number is below its chance. A certain swap is made even if the number is exactly 1. Equal energies always swap, even infinite ones.
 - A copy's first round trip starts when it's first on the hottest rung. Trips carry on through respacing and freezing, and count toward the round that they end in.
-- Respacing uses only the round that has just ended, and comes after that step's swaps. Copies keep their rungs. A round with no rejections leaves the ladder as it is.
+- Respacing comes after the swaps of the step that ends a round. Copies keep their rungs. A round with no rejections leaves the ladder exactly as it is.
+- The round that has just ended decides how much each gap rejects, and so which gap each new rung goes in. Earlier rounds only say where in a gap its rejections lie, and a newer one overrules an older one. That goes for `temperatures_for` too, frozen or not.
+- Earlier rounds are used only if, at one of their rungs, they put the rejections more than 0.25 of a rate away from where the latest round alone would. Then the rules below apply to the parts that their rungs cut the gaps into.
+- Two rounds contradict each other if a gap in one rejected over 0.25 more than all the gaps that it overlaps in the other. The older one is then forgotten for good, along with every round before it.
+- A new tuner remembers nothing, even if it starts from a round's suggestion.
 - New rungs are interpolated in the logarithm of the temperature. Next to an infinite temperature, that holds up to the scale of the energies, and from there on they're interpolated in its inverse. The starting ladder has no scale, so it's all in the inverse.
 - That scale is a typical amount by which the hottest copy's energy was above its neighbor's, in the swaps that the round would have rejected. It's measured on a frozen ladder too. An amount of 10^300 or more counts as a forbidden state, and is left out.
 - Where a finite gap's neighbor rejects more densely than it does, its rejections are taken to lie next to that neighbor, at the neighbor's density, and the rest of the gap counts as empty. A gap with two neighbors gives half of its rejections to each. For this a rate `r` counts as `-ln(1 - r)`, so a gap that rejects everything is split evenly.

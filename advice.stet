@@ -8,7 +8,7 @@ const best_rejection_rate = 0.5
 
 // A rate can't pass 1 however wide its gap is. From here on it understates the width by a fifth or
 // more, so the total is only a lower bound.
-const saturated_rejection_rate = 0.75
+pub const saturated_rejection_rate = 0.75
 
 // It's `at_least` if some gap rejected so many swaps that its real width couldn't be measured.
 pub type Advice = about(copies: Int) | at_least(copies: Int)

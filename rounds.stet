@@ -4,6 +4,7 @@
 import ./advice { Advice }
 import ./ladder { Ladder, LadderError }
 import ./rises { Rises }
+import ./surveys { Survey }
 
 pub type RoundLength = Int where it >= 1
 
@@ -19,6 +20,8 @@ pub type Round {
   ladder: Ladder,
   // The scale of the energies that the top gap rejected, or zero if it wasn't measured.
   internal readonly top_scale: F64,
+  // What the rounds before it measured, oldest first, as far back as it agrees with them.
+  internal readonly earlier: List<Survey>,
 }
   claim @rejection_rates.size == @ladder.size() - 1
   claim every rate in @rejection_rates { 0.0 <= rate <= 1.0 }
@@ -35,7 +38,7 @@ pub fn Round.advice(self) -> Advice {
 }
 
 // Returns temperatures for any number of copies between the same two ends, spaced by what this
-// round measured. To act on the advice, start a new Tuner from them.
+// round and those before it measured. To act on the advice, start a new Tuner from them.
 pub fn Round.temperatures_for(self, copies: Int) -> List<F64> fails LadderError {
   claim if succeeds {
     ladder.is_ladder(result)
@@ -53,16 +56,26 @@ pub fn Round.temperatures_for(self, copies: Int) -> List<F64> fails LadderError 
 internal fn Round.respaced(self, size: Int) -> Ladder? {
   require size >= 2
 
-  @ladder.respaced(@rejection_rates, size, @top_scale)
+  @survey().respaced(@earlier, size)
 }
 
-// Advice and suggestions come from what a round measured, and not from how early or late it was.
+fn Round.survey(self) -> Survey {
+  Survey { ladder: @ladder, rates: @rejection_rates, top_scale: @top_scale }
+}
+
+// Returns this round, remembering those before it unless it contradicts them.
+internal fn Round.after(self, previous: Round) -> Round {
+  Round { ..self, earlier: @survey().agreeing(previous.earlier + [previous.survey()]) }
+}
+
+// Advice comes from what one round measured, and suggestions from that and what it remembers.
+// Neither depends on how early or late the round was.
 pub proof fn only_measurements_matter(a: Round, b: Round, size: Int) {
   require identical(a.ladder, b.ladder)
   require identical(a.rejection_rates, b.rejection_rates) and identical(a.top_scale, b.top_scale)
 
   claim a.advice() == b.advice()
-  claim if a.temperatures_for(size) returns first {
+  claim if identical(a.earlier, b.earlier) and a.temperatures_for(size) returns first {
     b.temperatures_for(size) returns second and identical(first, second)
   }
 }
@@ -150,6 +163,7 @@ pub fn Tally.finish_if_due(edit self, measured: Ladder) -> Round? {
     round_trips: @round_trips,
     ladder: measured,
     top_scale: @top_rises.scale(),
+    earlier: [],
   }
 
   self = Tally { ..Tally.new(@gaps(), 2 * @steps), rounds_finished: @rounds_finished }

@@ -258,7 +258,8 @@ pub fn Tuner.step(edit self, energies: [F64], draws: [F64]) -> List<Swap> fails 
   ended_trip = @trips.observe(coldest: @copy_at(0), hottest: @copy_at(@copies() - 1))
   @tally.record(chances, ended_trip)
   @steps += 1
-  if @tally.finish_if_due(@ladder) is some(round) {
+  if @tally.finish_if_due(@ladder) is some(measured) {
+    round = if @last_round is some(previous) { measured.after(previous) } else { measured }
     if not @is_frozen { @respace(round) }
     @last_round = round
   }

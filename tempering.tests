@@ -134,15 +134,60 @@ test "the ladder is respaced when a round ends, and the copies keep their rungs"
   expect tuner.temperatures() == [1.0, 16.0, 64.0] and tuner.holders() == [1, 0, 2]
 }
 
-test "late rounds respace the ladder just as early ones do" {
-  // Only one gap rejects, so the middle rung moves halfway into it.
+test "late rounds halve the range that a shut gap can be in, just as early ones do" {
+  // Only one gap rejects, so the middle rung moves halfway into what's left of it.
   var tuner = Tuner.from_temperatures([1.0, 4.0, 64.0], first_round_steps: 1)
+  var cold = 1.0, hot = 64.0
   for round in 0..16 {
-    middle = tuner.temperatures()[1]
-    (energies, end) = if round % 2 == 0 { ([0.0, 0.0, 1e9], 64.0) } else { ([0.0, 1e9, 1e9], 1.0) }
-    tuner.run_with_rung_energies(1 << round, energies)
-    expect tuner.temperatures()[1].is_near((middle * end).sqrt(), 1e-12)
+    is_above = round % 2 == 0
+    if is_above { cold = tuner.temperatures()[1] } else { hot = tuner.temperatures()[1] }
+    tuner.run_with_rung_energies(
+      1 << round,
+      if is_above { [0.0, 0.0, 1e9] } else { [0.0, 1e9, 1e9] },
+    )
+    expect ((tuner.temperatures()[1] / cold).ln() / (hot / cold).ln()).is_near(0.5, 0.01)
   }
+}
+
+// Runs a round in which the gap that spans this temperature rejects everything, and no other does.
+fn Tuner.run_round_with_wall(edit self, wall: F64) {
+  energies = @temperatures().map(temperature => if temperature < wall { 0.0 } else { 1e100 })
+  @run_with_rung_energies(@tally.length, energies)
+}
+
+test "a round that I keep gives the same suggestions however far the tuner goes on" {
+  var tuner = Tuner.new(1.0, 64.0, 3, first_round_steps: 1)
+  for _ in 0..4 { tuner.run_round_with_wall(10.0) }
+  kept = tuner.finished_round()
+  suggested = kept.temperatures_for(5)
+  for _ in 0..4 { tuner.run_round_with_wall(each(10.0, 2.0)) }
+  expect kept.temperatures_for(5) == suggested
+}
+
+test "suggestions for more copies put them where earlier rounds found the rejections" {
+  var tuner = Tuner.new(1.0, 64.0, 3, first_round_steps: 1)
+  for _ in 0..8 { tuner.run_round_with_wall(10.0) }
+  expect tuner.finished_round().temperatures_for(9)[1..8].all(each => each.is_near(10.0, 0.3))
+}
+
+test "a round with no rejections leaves the ladder as it is, whatever earlier rounds measured" {
+  var tuner = Tuner.new(1.0, each(64.0, F64.infinity()), 5, first_round_steps: 1)
+  rise = each(0.1, 1e9)
+  for _ in 0..4 {
+    tuner.run_with_rung_energies(tuner.tally.length, [0.0, 0.0, rise, rise, rise])
+  }
+
+  before = copy tuner.temperatures()
+  tuner.run_with_rung_energies(16, [0.0; 5])
+  expect tuner.rounds_finished() == 5 and tuner.temperatures() == before
+}
+
+test "a band that has moved is found again, even just past where earlier rounds ruled it out" {
+  var tuner = Tuner.new(1.0, 64.0, 3, first_round_steps: 1)
+  for _ in 0..3 { tuner.run_round_with_wall(10.0) }
+  moved = each(2.0, 7.5, 12.0, 17.0, 50.0)
+  for _ in 0..14 { tuner.run_round_with_wall(moved) }
+  expect (tuner.temperatures()[1] / moved).is_near(1.0, 0.03)
 }
 
 test "even the rarest rejections move the ladder" {

@@ -1,7 +1,7 @@
 // Judges each new ladder by the reports that led to it, and shares no code with the tuner. The
 // tuner goes from a share of the rejections to a temperature, so this goes the other way.
 
-import random
+import random { Rng }
 import tempering { Tuner }
 
 // The ladder that a round ran on, and the energy on each rung at each of its steps.
@@ -71,21 +71,47 @@ fn Record.rejections_below(self, temperature: F64) -> F64 {
 
 type Copies = Int where 3 <= it <= 8
 
-test "each new rung has its share of the round's rejections below it" (copies: Copies, seed: u32) {
-  hottest = each(1e4, F64.infinity())
-  var tuner = Tuner.new(1.0, hottest, copies, first_round_steps: 1), rng = random.new(seed)
-  for round in 0..7 {
-    var record = Record { temperatures: tuner.temperatures() }
-    for _ in 0..1 << round {
-      // These differ so widely in size that some rises are nearly always accepted, and some never.
-      energies = List.filled_by(copies, _ => F64(10).pow(8.0 * rng.float() - 2.0))
-      record.steps.push(List.filled_by(copies, rung => energies[tuner.copy_at(rung)]))
-      _ = tuner.step(energies, List.filled_by(copies / 2, _ => rng.float()))
-    }
+// Runs a round of this many steps on random reports.
+fn record_round(edit tuner: Tuner, steps: Int, edit rng: Rng) -> Record {
+  copies = tuner.copies()
+  var record = Record { temperatures: tuner.temperatures() }
+  for _ in 0..steps {
+    // These differ so widely in size that some rises are nearly always accepted, and some never.
+    energies = List.filled_by(copies, _ => F64(10).pow(8.0 * rng.float() - 2.0))
+    record.steps.push(List.filled_by(copies, rung => energies[tuner.copy_at(rung)]))
+    _ = tuner.step(energies, List.filled_by(copies / 2, _ => rng.float()))
+  }
 
+  record
+}
+
+test "each new rung has its share of a first round's rejections below it" (
+  copies: Copies,
+  seed: u32,
+) {
+  hottest = each(1e4, F64.infinity())
+  var tuner = Tuner.new(1.0, hottest, copies), rng = random.new(seed)
+  for round in 0..7 {
+    tuner = Tuner.from_temperatures(tuner.temperatures(), first_round_steps: 1 << round)
+    record = record_round(edit tuner, 1 << round, edit rng)
     share = record.rejections_below(hottest) / F64(copies - 1)
     for rung, temperature in tuner.temperatures() {
       expect record.rejections_below(temperature).is_near(share * F64(rung), 1e-6)
+    }
+  }
+}
+
+test "the latest round alone decides which gap each new rung is in" (copies: Copies, seed: u32) {
+  hottest = each(1e4, F64.infinity())
+  var tuner = Tuner.new(1.0, hottest, copies, first_round_steps: 1), rng = random.new(seed)
+  for round in 0..7 {
+    record = record_round(edit tuner, 1 << round, edit rng)
+    share = record.rejections_below(hottest) / F64(copies - 1)
+    for rung, temperature in tuner.temperatures() {
+      cold = record.temperatures.last_where(each => each <= temperature) else panic("below an end")
+      hot = record.temperatures.first_where(each => each >= temperature) else panic("above an end")
+      expect record.rejections_below(cold) - 1e-6 <= share * F64(rung)
+      expect share * F64(rung) <= record.rejections_below(hot) + 1e-6
     }
   }
 }

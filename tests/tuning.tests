@@ -39,7 +39,6 @@ test "tuning closes the gap at a phase change, which no state could cross before
   expect last.rejection_rates.all(rate => rate.is_near(last.rejection_rates[0], 0.1))
 }
 
-// With the 8 copies that are advised, the shut gap often wanders. See NOTES.md.
 test "three times the advised copies close the gap at a very sharp phase change" {
   var rng = random.new(each(1, 2, 3)), tuner = Tuner.new(0.6, 20.0, 24)
   last = Landscape.melting(10_000.0).run(edit tuner, 10, edit rng)

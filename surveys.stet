@@ -1,0 +1,122 @@
+// Puts together what several rounds measured. One round says how much each gap rejects, but not
+// where in the gap, so by itself it would lose a narrow band of rejections as soon as the rungs
+// moved off it. Earlier rounds had their rungs elsewhere, and between them they pin the band down.
+
+import ./advice
+import ./ladder { Ladder }
+
+// Two accounts of the same rejections disagree if they're further apart than this. Less may be
+// noise, or come from adding up the rates of wide gaps.
+const tolerance = 0.25
+
+// Every gap counts as rejecting this much more than it did, so that no temperature is ruled out for
+// good. If a band has moved there, that share grows with each round that misses it.
+const doubt = 0.003
+
+// Fitting one survey undoes some of the fit to the one before, so the two take this many turns.
+// With many more, a survey that's out of date would pack its rejections into the slivers that are
+// left.
+const turns = 3
+
+// A ladder, and the share of swaps that each of its gaps rejects. `top_scale` is as in
+// `Ladder.respaced`.
+pub data Survey { ladder: Ladder, rates: List<F64>, top_scale: F64 }
+  where rates.size == ladder.size() - 1
+
+// Returns the earlier surveys that are still worth going by. If this one contradicts any, the
+// search has changed since, so those before that one go too. They're listed oldest first.
+pub fn Survey.agreeing(self, earlier: [Survey]) -> [Survey] {
+  stale = earlier.find_last_where(other => other.exceeds(self) or @exceeds(other))
+  if stale is some(at) { earlier[at + 1..] } else { earlier }
+}
+
+// Whether some gap rejected more than all of the other survey's gaps that overlap it.
+fn Survey.exceeds(self, other: Survey) -> Bool {
+  for gap, rate in @rates {
+    (from, to) = @overlap(gap, other.ladder)
+    if rate > other.rates[from..to].sum() + tolerance { return true }
+  }
+
+  false
+}
+
+// The gaps of another ladder that overlap one of this survey's, as `from..to`.
+fn Survey.overlap(self, gap: Int, other: Ladder) -> (Int, Int) {
+  require 0 <= gap < @rates.size
+
+  other.gaps_between(@ladder.temperatures[gap], @ladder.temperatures[gap + 1])
+}
+
+// Returns a ladder of `size` rungs on which every gap should reject as many swaps as every other,
+// or none if there's no room for them. Earlier surveys are noisier than this one, so they're only
+// used if they show something that it can't.
+pub fn Survey.respaced(self, earlier: [Survey], size: Int) -> Ladder? {
+  require size >= 2
+
+  claim if result is some(new) {
+    new.size() == size and new.coldest() == @ladder.coldest() and new.hottest() == @ladder.hottest()
+  }
+
+  detailed = @detailed_by(earlier)
+  best = if @misplaces(detailed) { detailed } else { self }
+  best.ladder.respaced(best.rates, size, @top_scale)
+}
+
+// Splits each gap at the earlier surveys' rungs, and shares its rate out among the parts. The
+// earlier surveys only decide those shares, and never how much a gap rejects in all.
+fn Survey.detailed_by(self, earlier: [Survey]) -> Survey {
+  ladder = @ladder.with_rungs(earlier.flat_map(survey => survey.ladder.temperatures))
+  widths = List.filled_by(ladder.size() - 1, gap => ladder.width(gap, @top_scale))
+  var detailed = Survey { ladder, rates: widths, top_scale: @top_scale }
+
+  // Going from the oldest to the newest lets each survey overrule those before it.
+  for at, survey in earlier {
+    next = earlier.get(at + 1) else self
+    for _ in 0..turns {
+      detailed.fit(survey, likely_total)
+      detailed.fit(next, likely_total)
+    }
+  }
+
+  detailed.fit(self, (rate, _) => rate)
+  detailed
+}
+
+// Scales the rates inside each gap of a coarser survey, so that they add up to `new_total` of that
+// gap's rate and their old total.
+fn Survey.fit(edit self, coarse: Survey, new_total: fn(F64, F64) -> F64) {
+  for gap, rate in coarse.rates {
+    (from, to) = coarse.overlap(gap, @ladder)
+    total = @rates[from..to].sum()
+    for part in from..to { @rates[part] = @rates[part] / total * new_total(rate, total) }
+  }
+}
+
+// A rate can't pass 1 however wide its gap is, so a high one is only a lower bound.
+fn likely_total(rate: F64, old_total: F64) -> F64 {
+  if rate > advice.saturated_rejection_rate { max(rate, old_total) } else { rate + doubt }
+}
+
+// Whether going by this survey alone would put some rejections far from where a more detailed one
+// has them.
+fn Survey.misplaces(self, detailed: Survey) -> Bool {
+  for gap, rate in @rates {
+    (from, to) = @overlap(gap, detailed.ladder)
+    var below = 0.0
+    for part in from..to {
+      rung = detailed.ladder.temperatures[part]
+      if below > tolerance and rung < @temperature_in(gap, below - tolerance) { return true }
+      if below + tolerance < rate and rung > @temperature_in(gap, below + tolerance) { return true }
+      below += detailed.rates[part]
+    }
+  }
+
+  false
+}
+
+// The temperature that has this much of a gap's rate below it, going by this survey alone.
+fn Survey.temperature_in(self, gap: Int, below: F64) -> F64 {
+  require 0 <= gap < @rates.size
+
+  @ladder.temperature_in(gap, below / @rates[gap], @rates, @top_scale)
+}

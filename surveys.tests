@@ -1,0 +1,46 @@
+fn survey(temperatures: [F64], rates: [F64]) -> Survey {
+  Survey { ladder: Ladder.of(copy temperatures), rates: copy rates, top_scale: 0.0 }
+}
+
+test "a survey that's contradicted is forgotten, along with those before it" {
+  vague = survey([1.0, 2.0, 64.0], [0.0, 1.0])
+  stale = survey([1.0, 32.0, 64.0], [0.0, 1.0])
+  recent = survey([1.0, 3.0, 64.0], [0.0, 1.0])
+  latest = survey([1.0, 16.0, 64.0], [1.0, 0.0])
+  expect latest.agreeing([vague, recent]) == [vague, recent]
+  expect latest.agreeing([vague, stale, recent]) == [recent]
+  expect latest.agreeing([vague, recent, stale]).is_empty()
+}
+
+test "rejections that come or go contradict a survey, but noise doesn't" {
+  earlier = [survey([1.0, 4.0, 64.0], [0.5, 0.5])]
+  expect survey([1.0, 4.0, 64.0], [0.5, each(0.2, 0.8)]).agreeing(earlier).is_empty()
+  expect survey([1.0, 4.0, 64.0], [0.5, each(0.3, 0.7)]).agreeing(earlier) == earlier
+}
+
+test "earlier surveys share a gap's rate out among its parts" {
+  earlier = [survey([1.0, 2.0, 4.0, 64.0], [0.4, 0.2, 0.0])]
+  detailed = survey([1.0, 8.0, 16.0, 64.0], [0.45, 0.0, 0.1]).detailed_by(earlier)
+  expect detailed.ladder.temperatures == [1.0, 2.0, 4.0, 8.0, 16.0, 64.0]
+  for part, rate in [0.3, 0.15, 0.0, 0.0, 0.1] { expect detailed.rates[part].is_near(rate, 0.005) }
+}
+
+test "an earlier gap that rejected everything may have held far more than a narrow one beside it" {
+  earlier = [survey([1.0, 1.1, 1e9], [0.05, 1.0])]
+  detailed = survey([1.0, 2.0, 1e9], [0.5, 1.0]).detailed_by(earlier)
+  expect detailed.rates[0].is_near(0.05, 0.01)
+}
+
+test "earlier surveys move no rung if they only differ a little from the latest" {
+  earlier = [survey([1.0, 2.0, 16.0, 64.0], [0.3, 0.5, 0.3])]
+  latest = survey([1.0, 4.0, 8.0, 64.0], [0.5, 0.2, 0.6])
+  size = each(4, 9)
+  expect latest.respaced(earlier, size) == latest.ladder.respaced(latest.rates, size)
+}
+
+test "rungs stay in a narrow band that's at either end of a wide gap" {
+  earlier = [survey([1.0, 100.0, 101.0, 1e4], [0.0, 1.0, 0.0])]
+  latest = survey([1.0, 2.0, 100.5, 1e4], each([0.0, 0.6, 0.4], [0.0, 0.4, 0.6]))
+  respaced = latest.respaced(earlier, 4) else panic("there should be room")
+  expect respaced.temperatures[1..3].all(temperature => 100.0 < temperature < 101.0)
+}
