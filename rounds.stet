@@ -26,6 +26,9 @@ pub type Round {
   claim @rejection_rates.size == @ladder.size() - 1
   claim every rate in @rejection_rates { 0.0 <= rate <= 1.0 }
 
+  // What's remembered grows with the rounds, and not with the steps.
+  claim @earlier.size < @number
+
 // The temperatures that the round ran at, coldest first.
 pub fn Round.temperatures(self) -> [F64] { @ladder.temperatures }
 
@@ -65,7 +68,24 @@ fn Round.survey(self) -> Survey {
 
 // Returns this round, remembering those before it unless it contradicts them.
 internal fn Round.after(self, previous: Round) -> Round {
+  proved require previous.number < @number
+
+  claim identical(result, Round { ..self, earlier: result.earlier })
+  claim result.remembers_only(previous)
+
   Round { ..self, earlier: @survey().agreeing(previous.earlier + [previous.survey()]) }
+}
+
+// Whatever this round remembers is exactly what the previous one measured, after the latest few
+// that it remembered in turn.
+internal spec fn Round.remembers_only(self, previous: Round) -> Bool {
+  newest = @earlier.last() else return true
+  inherited = @earlier.size - 1
+  identical(newest.ladder, previous.ladder)
+    and identical(newest.rates, previous.rejection_rates)
+    and identical(newest.top_scale, previous.top_scale)
+    and inherited <= previous.earlier.size
+    and identical(@earlier[..inherited], previous.earlier[previous.earlier.size - inherited..])
 }
 
 // Advice comes from what one round measured, and suggestions from that and what it remembers.
@@ -125,8 +145,8 @@ pub fn Tally.record_top_rise(edit self, rise: F64, swap_chance: F64) {
   @top_rises.add(rise, 1.0 - swap_chance)
 }
 
-// If the round is over, returns what it measured and starts the next. Nothing is carried over,
-// since the old totals describe rungs that are about to move.
+// If the round is over, returns what it measured and starts the next. No total is carried over,
+// since the old ones describe rungs that are about to move.
 pub fn Tally.finish_if_due(edit self, measured: Ladder) -> Round? {
   require measured.size() == @gaps() + 1
 
@@ -144,6 +164,7 @@ pub fn Tally.finish_if_due(edit self, measured: Ladder) -> Round? {
       and round.round_trips == old @round_trips
       and @round_trips == 0
       and identical(round.ladder, measured)
+      and round.earlier.is_empty()
       and identical(round.top_scale, (old @top_rises).scale())
       and identical(@top_rises, Rises.new())
   }

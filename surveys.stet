@@ -26,6 +26,8 @@ pub data Survey { ladder: Ladder, rates: List<F64>, top_scale: F64 }
 // Returns the earlier surveys that are still worth going by. If this one contradicts any, the
 // search has changed since, so those before that one go too. They're listed oldest first.
 pub fn Survey.agreeing(self, earlier: [Survey]) -> [Survey] {
+  claim result.size <= earlier.size and identical(result, earlier[earlier.size - result.size..])
+
   stale = earlier.find_last_where(other => other.exceeds(self) or @exceeds(other))
   if stale is some(at) { earlier[at + 1..] } else { earlier }
 }

@@ -55,6 +55,7 @@ pub type Tuner {
 }
   claim @placement.size() == @ladder.size() and @trips.copies() == @ladder.size()
   claim @tally.gaps() == @ladder.size() - 1
+  claim if @last_round is some(round) { round.number <= @tally.rounds_finished }
 
   // A round never runs over.
   claim @tally.steps < @tally.length
@@ -235,6 +236,16 @@ pub fn Tuner.step(edit self, energies: [F64], draws: [F64]) -> List<Swap> fails 
     }
   }
 
+  // A round remembers only ladders that were run, with what was measured on them.
+  claim if succeeds and ends_round {
+    @last_round is some(round)
+      and if old @last_round is some(previous) {
+        round.remembers_only(previous)
+      } else {
+        round.earlier.is_empty()
+      }
+  }
+
   // Every round's end moves an unfrozen ladder to what that round suggests.
   claim if succeeds and ends_round {
     @last_round is some(round)
@@ -331,6 +342,16 @@ fn choose_gaps(chances: [F64], draws: [F64], step: Size) -> List<Bool> {
 pub proof fn copies_and_rungs_pair_up(tuner: Tuner) {
   claim every copy_id in 0..tuner.copies() { tuner.copy_at(tuner.rung_of(copy_id)) == copy_id }
   claim every rung in 0..tuner.copies() { tuner.rung_of(tuner.copy_at(rung)) == rung }
+}
+
+// What's been measured, in this round or any other, never decides a swap except through the ladder.
+pub proof fn measurements_decide_no_swap(a: Tuner, b: Tuner, energies: [F64], draws: [F64]) {
+  require identical(a.ladder, b.ladder) and identical(a.placement, b.placement)
+  require a.steps == b.steps and a.is_valid_report(energies, draws)
+
+  claim every gap in 0..a.copies() - 1 {
+    a.should_swap(gap, energies, draws) == b.should_swap(gap, energies, draws)
+  }
 }
 
 // The claims above are written in terms of these definitions.
