@@ -59,12 +59,20 @@ pub fn Ladder.coldest(self) -> F64 { @temperatures[0] }
 
 pub fn Ladder.hottest(self) -> F64 { @temperatures[@temperatures.size - 1] }
 
-// Returns the gaps that overlap a range of temperatures, as `from..to`.
-pub fn Ladder.gaps_between(self, cold: F64, hot: F64) -> (Int, Int) {
-  claim 0 <= result.0 <= result.1 < @size()
+// For each of this ladder's gaps, returns the gaps of another that overlap it, as `from..to`.
+pub fn Ladder.overlaps(self, other: Ladder) -> List<(Int, Int)> {
+  claim result.size == @size() - 1
+  claim every span in result { 0 <= span.0 <= span.1 < other.size() }
 
-  from = @temperatures[1..].partition_point(end => end <= cold)
-  (from, from + @temperatures[from..@size() - 1].partition_point(start => start < hot))
+  gaps = other.size() - 1
+  var spans = List<(Int, Int)>(), from = 0, to = 0
+  for gap in 0..@size() - 1 {
+    while to < gaps and other.temperatures[to] < @temperatures[gap + 1] { to += 1 }
+    while from < to and other.temperatures[from + 1] <= @temperatures[gap] { from += 1 }
+    spans.push((from, to))
+  }
+
+  spans
 }
 
 // Returns this ladder with a rung at each of these temperatures too, if it's between the ends.

@@ -63,12 +63,12 @@ test "rungs that can't be told apart are refused" {
   expect Ladder.of([1.0, 1.0 + F64.epsilon(), 2.0]).respaced([1.0, 0.0], 3) is none
 }
 
-test "a range of temperatures overlaps the gaps that it's in, but not those that it only touches" {
-  ladder = Ladder.of([1.0, 2.0, 4.0, F64.infinity()])
-  expect ladder.gaps_between(2.0, 4.0) == (1, 2) and ladder.gaps_between(2.5, 3.0) == (1, 2)
-  expect ladder.gaps_between(1.9, 4.1) == (0, 3)
-  expect ladder.gaps_between(1.0, 2.0) == (0, 1)
-  expect ladder.gaps_between(4.0, F64.infinity()) == (2, 3)
+test "a gap overlaps those of another ladder that it's in, but not those that it only touches" {
+  infinity = F64.infinity()
+  other = Ladder.of([1.0, 2.0, 4.0, infinity])
+  expect other.overlaps(other) == [(0, 1), (1, 2), (2, 3)]
+  expect Ladder.of([1.0, 2.5, 3.0, infinity]).overlaps(other) == [(0, 2), (1, 2), (1, 3)]
+  expect Ladder.of([1.0, 1.9, 4.1, infinity]).overlaps(other) == [(0, 1), (0, 3), (2, 3)]
 }
 
 test "rungs are added in order, once each, and only between the ends" {

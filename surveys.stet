@@ -34,19 +34,11 @@ pub fn Survey.agreeing(self, earlier: [Survey]) -> [Survey] {
 
 // Whether some gap rejected more than all of the other survey's gaps that overlap it.
 fn Survey.exceeds(self, other: Survey) -> Bool {
-  for gap, rate in @rates {
-    (from, to) = @overlap(gap, other.ladder)
-    if rate > other.rates[from..to].sum() + tolerance { return true }
+  for gap, (from, to) in @ladder.overlaps(other.ladder) {
+    if @rates[gap] > other.rates[from..to].sum() + tolerance { return true }
   }
 
   false
-}
-
-// The gaps of another ladder that overlap one of this survey's, as `from..to`.
-fn Survey.overlap(self, gap: Int, other: Ladder) -> (Int, Int) {
-  require 0 <= gap < @rates.size
-
-  other.gaps_between(@ladder.temperatures[gap], @ladder.temperatures[gap + 1])
 }
 
 // Returns a ladder of `size` rungs on which every gap should reject as many swaps as every other,
@@ -87,10 +79,10 @@ fn Survey.detailed_by(self, earlier: [Survey]) -> Survey {
 // Scales the rates inside each gap of a coarser survey, so that they add up to `new_total` of that
 // gap's rate and their old total.
 fn Survey.fit(edit self, coarse: Survey, new_total: fn(F64, F64) -> F64) {
-  for gap, rate in coarse.rates {
-    (from, to) = coarse.overlap(gap, @ladder)
+  for gap, (from, to) in coarse.ladder.overlaps(@ladder) {
     total = @rates[from..to].sum()
-    for part in from..to { @rates[part] = @rates[part] / total * new_total(rate, total) }
+    factor = new_total(coarse.rates[gap], total) / total
+    for part in from..to { @rates[part] *= factor }
   }
 }
 
@@ -102,8 +94,8 @@ fn likely_total(rate: F64, old_total: F64) -> F64 {
 // Whether going by this survey alone would put some rejections far from where a more detailed one
 // has them.
 fn Survey.misplaces(self, detailed: Survey) -> Bool {
-  for gap, rate in @rates {
-    (from, to) = @overlap(gap, detailed.ladder)
+  for gap, (from, to) in @ladder.overlaps(detailed.ladder) {
+    rate = @rates[gap]
     var below = 0.0
     for part in from..to {
       rung = detailed.ladder.temperatures[part]
