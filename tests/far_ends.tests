@@ -56,8 +56,13 @@ test "an even ladder stays even" (switches: Switches, too_cold: Far, too_hot: Fa
   if seventh < 0.1 { expect eighth < 0.2 }
 }
 
-// Further out it can take longer, or fail altogether. See the open question in NOTES.md.
+// Further out it can take a round or two longer.
 test "a ladder is even by round 8" (switches: Switches, too_cold: Near, too_hot: Near, seed: u32) {
   (_, eighth) = late_unevenness(switches, too_cold, too_hot, seed)
   expect eighth < 0.2
+}
+
+test "a ladder whose ends are both as far out as can be is even by round 10" {
+  var rng = random.new(each(0..8)), tuner = Tuner.new(1e-300, 1e300, 8)
+  expect unevenness(Landscape.switches(20).run(edit tuner, 10, edit rng)) < 0.2
 }
