@@ -53,16 +53,16 @@ Copies and rungs are numbered from 0, and rung 0 is the coldest. Lower energies 
 | `rounds_finished()`, `last_round` | How far tuning has come, and what the latest round measured. |
 | `freeze()` | Stops respacing for good. Swaps and measuring carry on. |
 
-The first round has 16 steps, or the `first_round_steps` that you pass to either constructor, and each later one is twice as long. The ladder is respaced as each ends. It's tuned once a round's `rejection_rates` are about equal, which typically takes 6 to 10 rounds. That goes for an infinite hottest temperature too, since the tuner finds the scale of your energies from your reports. A slow search can take a few rounds more, since its rates only settle once its copies have caught up with their temperatures. An end may be many powers of ten colder or hotter than it needs to be, such as 1e-9 for "about zero". The ladder moves after a round is measured, so look at the rates once more after you freeze.
+The first round has 16 steps, or the `first_round_steps` that you pass to either constructor, and each later one is twice as long. The ladder is respaced as each ends, by that round's rates and by where earlier rounds found the rejections. It's tuned once a round's `rejection_rates` are about equal, which typically takes 6 to 10 rounds. That goes for an infinite hottest temperature too, since the tuner finds the scale of your energies from your reports. A slow search can take a few rounds more, since its rates only settle once its copies have caught up with their temperatures, and so can [a huge penalty or a sharp phase change](#a-narrow-band-of-rejections). An end may be many powers of ten colder or hotter than it needs to be, such as 1e-9 for "about zero". The ladder moves after a round is measured, so look at the rates once more after you freeze.
 
 | On a `Round` | What it gives |
 |-|-|
 | `number`, `steps`, `temperatures()` | Which round it was, and the ladder that it ran on. |
 | `rejection_rates`, `round_trips` | What it measured. |
-| `advice()` | `:about(n)` copies, at which each gap would reject half of its swaps. That gives close to the most round trips for each copy. It's `:at_least(n)` if some gap was too wide to measure: tune for longer, or if the rates are already even, run `n` copies and ask again. Neither helps with [a top gap that can't be closed](#a-top-gap-that-cant-be-closed), and [a wide gap that wanders](#a-wide-gap-that-wanders) needs more than `n`. |
-| `temperatures_for(copies)` | A tuned ladder of another size, to pass to `Tuner.from_temperatures`. For the round's own number of copies, it's the ladder that tuning moves to. |
+| `advice()` | `:about(n)` copies, at which each gap would reject half of its swaps. That gives close to the most round trips for each copy. It's `:at_least(n)` if some gap was too wide to measure: tune for longer, or if the rates are already even, run `n` copies and ask again. Neither helps with [a top gap that can't be closed](#a-top-gap-that-cant-be-closed). |
+| `temperatures_for(copies)` | A tuned ladder of another size, to pass to `Tuner.from_temperatures`. For the round's own number of copies, it's the ladder that tuning moves to. A round that you keep always gives the same answer. |
 
-A step's time is linear in the copies, at 10 to 20 ns each, measured with 32 copies up to a million. The method is that of Syed, Bouchard-Côté, Deligiannidis and Doucet, "Non-reversible parallel tempering" (2022).
+A step's time is linear in the copies, at 10 to 20 ns each, measured with 32 copies up to a million. The step that ends a round takes about 200 ns more for each copy and each round so far, and the tuner keeps two numbers for each of those. The method is that of Syed, Bouchard-Côté, Deligiannidis and Doucet, "Non-reversible parallel tempering" (2022), apart from the use of earlier rounds.
 
 demo/main.stet searches for a short tour of 25 towns, and prints how a badly guessed ladder evens out. Build it with `stet build demo/main.stet -o tmp/demo`, and run `tmp/demo`.
 
@@ -76,14 +76,28 @@ Tuning for longer won't help, and nor will more copies, though the advice stays 
 
 Under a finite hottest temperature, a copy that's stuck in a forbidden state rises to the top and stays there. The top gap then rejects everything, there are no round trips, and the rungs below it crowd upward. If they run out of room, the ladder stops moving and `temperatures_for` fails with `:too_crowded`. Tuning recovers once you put that copy in an allowed state.
 
-## A wide gap that wanders
-If many rejections come from one narrow band of temperatures, and there are few copies, the rungs can jump back and forth across that band and never settle. In late rounds one gap still rejects far more than the rest, but not always the same gap or by as much, and round trips are few or none. Tuning for longer may not help, and the advice is too low.
+## A narrow band of rejections
+With a huge penalty or a sharp phase change, many rejections come from one narrow band of temperatures, and a gap that spans it rejects everything. No report shows where in that gap the band is, so the tuner closes in on it round by round, and a narrower band takes more rounds. Until then, round trips are few or none, and the advice is `:at_least`.
 
-| What causes it | What helped |
-|-|-|
-| A very sharp phase change | Three times the advised number of copies |
-| A huge penalty, such as 1e9, that's far above all the other energies | Twice the advised number of copies |
-| Two finite ends that are both far out, by some 80 powers of ten or more, or by 8 with only three copies | Twice as many copies. With 8 copies, an infinite hottest temperature did too |
+This is the round from which no gap rejected over 75% any more, for at least 95 seeds of 100. The energies were independent, and the first round had the usual 16 steps.
+
+| A phase change, on a ladder from 0.6 to 20, whose width as a share of its temperature is | 8 copies, as advised | 16 copies | 24 copies |
+|-|-|-|-|
+| 1 in 1,000 | 10 | 5 or sooner | 5 or sooner |
+| 1 in 10,000 | 12 | 6 | 5 or sooner |
+| 1 in 100,000 | 15 | 8 | 6 |
+| 1 in 1,000,000 | over 15 | 9 | 7 |
+
+| A penalty of 1e9, on a ladder from 0.1 up to | 8 copies | 10 copies, as advised | 16 copies |
+|-|-|-|-|
+| 1e11 | 6 | 5 or sooner | 5 or sooner |
+| infinity | 9 | 8 | 6 |
+
+So with the advised copies, the limit in 12 rounds is a band of about 1 in 10,000. Each further factor of ten takes about three more rounds, which is eight times the steps. Beyond that limit, it's cheaper to tune with two or three times the copies. Once their advice is `:about(n)`, start a new tuner from `temperatures_for(n)`, and let that one tune too before you freeze it. From 24 copies, that worked nine times in ten even for a band of 1 in 100,000,000. If you know where the band is, put rungs there with `from_temperatures`.
+
+With few copies, a late round is now and then uneven again, in one or two runs of a hundred, and the next ones mend it. So look at the rates once more after you freeze.
+
+You may change the search while it's tuning. Rounds that a later one contradicts are forgotten, and the ladder is usually even again in the third round after a penalty is dropped. A band that moves has to be found again, which usually takes a round or two more than it would from a fresh start, and sometimes several. Rounds are long by then, so a new tuner is quicker.
 
 ## What's proved
 - The temperatures are always positive and strictly ordered. For a respacing, that holds because the new ladder is checked on every call, and the old one is kept if rounding made two rungs meet.
@@ -92,7 +106,9 @@ If many rejections come from one narrow band of temperatures, and there are few 
 - In a step, a copy joins at most one swap, with its neighbor. The swaps that are returned are exactly the moves that were made.
 - Even and odd gaps take turns. On its turn, a gap swaps exactly when its random number is below its chance, or that chance is 1, as it always is for a hotter state whose energy is no higher. The chance for a worse state is only tested.
 - A new tuner isn't frozen, and only `freeze()` freezes it. Then it stays frozen, and no call changes the ladder.
-- Until then, every round's end moves the ladder to that round's `temperatures_for(copies())`, or leaves it if that fails. The ladder changes at no other time. A round's advice and suggestions depend only on its ladder and what it measured. Where a suggestion puts the rungs, and that it only fails when they'd be too close, are only tested.
+- Until then, every round's end moves the ladder to that round's `temperatures_for(copies())`, or leaves it if that fails. The ladder changes at no other time. Where a suggestion puts the rungs, and that it only fails when they'd be too close, are only tested.
+- A round's advice depends only on its own ladder and what it measured. Its suggestions depend only on those and on what it remembers, which is the ladders and measurements of the rounds just before it, unchanged. It remembers at most one of those for each earlier round. How far back it remembers is only tested.
+- What earlier rounds measured never decides a swap, except through the temperatures.
 - The first round has the steps that you asked for, and each later one has twice as many as the one before, frozen or not.
 - A copy's count of round trips is how often it has gone from the hottest rung to the coldest and back. The total is the sum of those counts, and a round's count is of the trips that ended in it.
 - A gap's rejection rate is its mean chance of a rejection in that round alone, as floats add it up. It's always from 0 to 1, given that each chance is, which is checked at every step.
@@ -106,9 +122,11 @@ These are about calls that return, so they don't rule out the panics below.
 - Swaps don't bias the search. That's checked by detailed balance, and by comparing each rung's samples with its exact distribution, in a slow search of a double well too.
 - A swap's chance is from 0 to 1, for any energies. The prover can't follow `exp` or `pow`.
 - `Tuner.new` starts with equal ratios, and accepts proper ends. It can fail with `:too_crowded` if rungs would be within a few floats of each other, or past the largest float.
-- Each new rung has its share of the round's rejections below it, as worked out separately from the reports. A round with no rejections leaves the ladder exactly as it is.
+- After a first round, each new rung has its share of the rejections below it, as worked out separately from the reports. After a later one, it's in the gap where that share falls. A round with no rejections leaves the ladder exactly as it is.
 - Respacing evens out the rejections, on landscapes whose best ladder is known and on one with a moderate phase change.
-- On a landscape that goes quiet at both ends, with about the advised number of copies, the ladder is even by round 8 if its ends are up to 30 powers of ten too far out. With ends up to 300 out, a ladder that's even in round 7 is still even in round 8.
+- With about the advised copies, the gap at a huge penalty or a sharp phase change is closed by round 10 or 12, for at least 18 seeds of 20. On drawn searches with no noise, it stays closed.
+- Old measurements give way to new ones: the ladder evens out once a band is gone, and finds one that has moved.
+- On a landscape that goes quiet at both ends, with about the advised number of copies, the ladder is even by round 8 if its ends are up to 30 powers of ten too far out. With ends up to 300 out, a ladder that's even in round 7 is still even in round 8, and one from 1e-300 to 1e300 is even by round 10.
 - A search that takes one small move between reports ends up near the same ladder as one with independent energies. It does so from a good start or a bad one, and after a copy has been stuck for eight rounds.
 - An infinite hottest temperature tunes about as quickly as a well-chosen finite one, on posteriors of many widths and in many units, and so do the temperatures that a round suggests. That comparison uses independent energies.
 - A top gap that can't be closed shows the signs above, and states still make round trips.
@@ -116,4 +134,4 @@ These are about calls that return, so they don't rule out the panics below.
 
 ## What's checked at run time
 - A copy or a rung that doesn't exist, or a first round of no steps, panics.
-- A step panics if a swap's chance isn't from 0 to 1, and `advice()` does if the rates add up to more than they could. Either would be a bug in this package.
+- A step panics if a swap's chance isn't from 0 to 1, and `advice()` does if the rates add up to more than they could. A round's end or a suggestion panics if merging the rungs of several rounds leaves them out of order. Any of those would be a bug in this package.
