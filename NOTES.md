@@ -8,22 +8,25 @@ None.
 2. The coldest and hottest temperatures that I chose never move.
 3. Each of my copies holds exactly one rung, and each rung has exactly one copy.
 4. A copy joins at most one swap in a step, and only with its neighbor.
-5. Once I freeze the tuning, no report ever changes the ladder.
+5. Once I freeze the tuning, nothing ever changes the ladder.
 6. Swaps don't bias my search: on a frozen ladder, each rung still samples its own temperature.
-7. A report that's refused changes nothing.
+7. A report or a request that's refused changes nothing.
 8. Only I freeze the tuning. Until I do, every round's end moves the ladder to what that round suggests, unless the new rungs would be too close to tell apart.
 9. What earlier rounds measured never decides a swap, except through the temperatures. A round's rejection rates, round trips and advice come from that round alone.
 10. A suggestion depends only on the ladders that were run and what was measured on them. A round that I keep gives the same suggestions however far the tuner goes on.
 11. Old measurements give way to new ones, so none can spoil my ladder for good.
 12. What the tuner remembers grows with the rounds, and not with the steps.
+13. The number of copies changes only when I ask. That's also the only time that the ladder moves, apart from a round's end.
+14. When the number changes, no copy is continued twice, growing loses none, and those that continue keep their order on the ladder. The coldest and hottest copies stay on their ends.
+15. Changing the number never adds a round trip or loses one. The total is always the copies' counts plus the retired ones.
 
 ## Other rules that a user would notice
 - An energy and a score are one thing, and lower is better.
 - A gap's observed swap rate is its mean chance of a swap, worked out from the reported energies at every step, and not a count of the swaps that were made.
-- Copy `i` starts on rung `i`. Gap `g` lies between rungs `g` and `g + 1`, and the even gaps have the first turn. So with two copies, every second step has no swap.
-- A step always takes `copies / 2` random numbers, rounded down. Gap `g` uses number `g / 2`, so the last is sometimes unused.
+- In a new tuner, copy `i` starts on rung `i`. Gap `g` lies between rungs `g` and `g + 1`, and the even gaps have the first turn. So with two copies, every second step has no swap.
+- A step takes `copies / 2` random numbers, rounded down. Gap `g` uses number `g / 2`, so the last is sometimes unused.
 - A swap is made if its random number is below its chance. A certain swap is made even if the number is exactly 1. Equal energies always swap, even infinite ones.
-- A copy's first round trip starts when it's first on the hottest rung. Trips carry on through respacing and freezing, and count toward the round that they end in.
+- A copy's first round trip starts when it's first on the hottest rung. Trips carry on through respacing and freezing, and count toward the round that they end in, unless that round is started again.
 - Respacing comes after the swaps of the step that ends a round. Copies keep their rungs. A round with no rejections leaves the ladder exactly as it is.
 - The round that has just ended decides how much each gap rejects, and so which gap each new rung goes in. Earlier rounds only say where in a gap its rejections lie, and a newer one overrules an older one. That goes for `temperatures_for` too, frozen or not.
 - Earlier rounds are used only if, at one of their rungs, they put the rejections more than 0.25 of a rate away from where the latest round alone would. Then the rules below apply to the parts that their rungs cut the gaps into.
@@ -34,3 +37,9 @@ None.
 - Where a finite gap's neighbor rejects more densely than it does, its rejections are taken to lie next to that neighbor, at the neighbor's density, and the rest of the gap counts as empty. A gap with two neighbors gives half of its rejections to each. For this a rate `r` counts as `-ln(1 - r)`, so a gap that rejects everything is split evenly.
 - Freezing in the middle of a round keeps the ladder that's in use. Rounds go on doubling afterward, so `last_round` changes less and less often.
 - The advice aims at the most round trips for each copy that's run, and not at the most at any cost. It's twice the sum of the rejection rates, rounded, plus one, and never under 2. It says `at_least` if any rate is over 75%.
+- Going from `m` copies to `n` moves the ladder to exactly what the last finished round suggests for `n`. That round stays as it is, and earlier rounds are still used, whatever their numbers of copies.
+- In growing, the copy on old rung `j` keeps its number, and moves to the rung nearest `j(n-1)/(m-1)`. The empty rungs get new copies, numbered from `m`, coldest first. Each takes the state of the nearest old copy below it.
+- In shrinking, new rung `k` goes to the copy on the old rung nearest `k(m-1)/(n-1)`, and the others retire. Those that stay are renumbered from 0, in the order of their old numbers. Of two rungs that are equally near, the colder is taken, as it is in growing.
+- A copy that continues keeps its round trips and its place in its trip. A new copy has neither. A retired copy's finished trips stay in the total.
+- A change in the number starts the round under way again, with the same number and its full length, and drops what it had measured. The count of steps and the even and odd turns carry on.
+- A request for a number of copies is refused for the first of these that applies: tuning is frozen, no round has finished, the number is under 2, or the suggested rungs would be too close to tell apart. All four apply even to the number that's already running. If that number isn't refused, nothing changes, and each copy continues itself.
