@@ -15,6 +15,10 @@ pub type Placement {
 // came down.
 pub data Swap { gap: Size, heated: Size, cooled: Size }
 
+// Where a copy comes from, once the number of copies has changed. It takes the state of the copy
+// that had the number `old_copy`, and it continues that copy unless it's new.
+pub data Origin { old_copy: Size, is_new: Bool }
+
 // Each copy starts on the rung with its own number.
 pub fn Placement.new(size: Size) -> Placement {
   claim result.size() == size
@@ -22,6 +26,13 @@ pub fn Placement.new(size: Size) -> Placement {
 
   in_order = List.filled_by(size, index => Size(index))
   Placement { holders: in_order, rungs: in_order }
+}
+
+// Puts each copy on the rung that's listed for it.
+fn Placement.on(take rungs: List<Size>) -> Placement {
+  var holders = List.filled(rungs.size, Size(0))
+  for copy_id, rung in rungs { holders[rung] = copy_id }
+  Placement { holders, rungs }
 }
 
 pub fn Placement.size(self) -> Size { @holders.size }
@@ -56,6 +67,35 @@ fn Placement.swap(edit self, gap: Size) -> Swap {
   @holders.swap(gap, gap + 1)
   @rungs.swap(heated, cooled)
   Swap { gap, heated, cooled }
+}
+
+// Spreads the copies over `size` rungs, and fills those in between with new copies. Returns where
+// each copy comes from.
+pub fn Placement.grow(edit self, size: Size) -> List<Origin> {
+  proved require 2 <= @size() <= size
+
+  places = spread(@size(), over: size)
+  var rungs = @rungs.map(rung => places[rung])
+  var origins = List.filled_by(@size(), old_copy => Origin { old_copy, is_new: false })
+  for gap in 0..@size() - 1 {
+    for rung in places[gap] + 1..places[gap + 1] {
+      // States warm up faster than they cool, so a new copy starts from the one below it.
+      origins.push(Origin { old_copy: @holders[gap], is_new: true })
+      rungs.push(rung)
+    }
+  }
+
+  self = Placement.on(rungs)
+  origins
+}
+
+// For each rung of a short ladder, returns the rung of a long one that's most nearly as far up. Of
+// two that are equally near, it's the colder.
+fn spread(rungs: Size, over: Size) -> List<Size> {
+  proved require 2 <= rungs <= over
+
+  (short_gaps, long_gaps) = (i128(rungs - 1), i128(over - 1))
+  List.filled_by(rungs, rung => Size((i128(rung) * long_gaps + (short_gaps - 1) / 2) / short_gaps))
 }
 
 spec fn Swap.involves(self, copy_id: Int) -> Bool { @heated == copy_id or @cooled == copy_id }
