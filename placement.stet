@@ -89,6 +89,19 @@ pub fn Placement.grow(edit self, size: Size) -> List<Origin> {
   origins
 }
 
+// Keeps the copies on `size` evenly spread rungs, and retires the others. Returns where each copy
+// comes from, since those that stay are renumbered in the order of their old numbers.
+pub fn Placement.shrink(edit self, size: Size) -> List<Origin> {
+  proved require 2 <= size <= @size()
+
+  staying = spread(size, over: @size()).map(rung => @holders[rung])
+  var rungs = List.filled_by(size, rung => Size(rung))
+  rungs.sort_by_int(rung => staying[rung])
+  origins = rungs.map(rung => Origin { old_copy: staying[rung], is_new: false })
+  self = Placement.on(rungs)
+  origins
+}
+
 // For each rung of a short ladder, returns the rung of a long one that's most nearly as far up. Of
 // two that are equally near, it's the colder.
 fn spread(rungs: Size, over: Size) -> List<Size> {

@@ -51,3 +51,15 @@ test "growing to the same size moves nobody" {
   expect placement.grow(3) == [continues(0), continues(1), continues(2)]
   expect placement.holders == [1, 0, 2]
 }
+
+test "the copies that stay are renumbered in the order of their old numbers" {
+  var placement = Placement.on([3, 1, 4, 0, 2])
+  expect placement.shrink(3) == [continues(2), continues(3), continues(4)]
+  expect placement.holders == [1, 2, 0] and placement.rungs == [2, 0, 1]
+}
+
+test "shrinking to two keeps the copies on the ends" {
+  var placement = Placement.on([1, 3, 2, 0])
+  expect placement.shrink(2) == [continues(1), continues(3)]
+  expect placement.holders == [1, 0]
+}
