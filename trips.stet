@@ -1,13 +1,20 @@
 // Counts round trips. A copy makes one by going from the hottest rung to the coldest and back, so
 // each stands for a fresh state that was carried all the way down.
 
+import ./placement { Origin }
+
 // Where a copy is in its trip. It's waiting until the first time that it's on the hottest rung.
 type Leg = waiting | going_down | going_up
 
 type Traveler { leg: Leg = :waiting, trips: Size = 0 }
 
-pub type Trips { travelers: List<Traveler>, pub readonly total: Size }
-  claim @total == @travelers.sum(traveler => traveler.trips)
+pub type Trips {
+  travelers: List<Traveler>,
+  pub readonly total: Size,
+  // The trips that were made by copies that no longer run.
+  pub readonly retired: Size = 0,
+}
+  claim @total == @travelers.sum(traveler => traveler.trips) + @retired
 
 // The last copy starts on the hottest rung, so its first trip is already under way.
 pub fn Trips.new(copies: Size) -> Trips {
@@ -50,6 +57,20 @@ pub fn Trips.observe(edit self, coldest: Size, hottest: Size) -> Bool {
 
   @travelers[hottest].leg = :going_down
   ended_trip
+}
+
+// Hands each copy's count and leg on to the copy that continues it, or retires it if none does.
+pub fn Trips.hand_over(edit self, origins: [Origin]) {
+  proved require every origin in origins { origin.old_copy < @copies() }
+
+  var left = replace(edit @travelers, [])
+  for origin in origins {
+    var traveler = Traveler {}
+    if not origin.is_new { swap(edit traveler, edit left[origin.old_copy]) }
+    @travelers.push(traveler)
+  }
+
+  @retired += left.sum(traveler => traveler.trips)
 }
 
 // The copies that were on the two ends of the ladder at one time. A history has these for the
