@@ -41,7 +41,7 @@ pub fn Round.advice(self) -> Advice {
 }
 
 // Returns temperatures for any number of copies between the same two ends, spaced by what this
-// round and those before it measured. To act on the advice, start a new Tuner from them.
+// round and those before it measured. It's the ladder that `Tuner.resize` moves to.
 pub fn Round.temperatures_for(self, copies: Int) -> List<F64> fails LadderError {
   claim if succeeds {
     ladder.is_ladder(result)
@@ -143,6 +143,11 @@ pub fn Tally.record(edit self, swap_chances: [F64], ended_trip: Bool) {
 // Adds how far the hottest copy's energy was above its neighbor's at one step.
 pub fn Tally.record_top_rise(edit self, rise: F64, swap_chance: F64) {
   @top_rises.add(rise, 1.0 - swap_chance)
+}
+
+// Starts this round again on a ladder with this many gaps, and drops what it had measured.
+pub fn Tally.restart(edit self, gaps: Size) {
+  self = Tally { ..Tally.new(gaps, @length), rounds_finished: @rounds_finished }
 }
 
 // If the round is over, returns what it measured and starts the next. No total is carried over,

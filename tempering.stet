@@ -18,6 +18,7 @@ must only panic explicitly
 
 pub type Advice = advice.Advice
 pub type LadderError = ladder.LadderError
+pub type Origin = placement.Origin
 pub type Round = rounds.Round
 pub type RoundLength = rounds.RoundLength
 pub type Swap = placement.Swap
@@ -42,6 +43,20 @@ pub ReportError is Shown {
   }
 }
 
+// Why the number of copies couldn't be changed. If several apply, it's the first.
+pub type ResizeError = frozen | no_finished_round | too_few_copies | too_crowded
+
+pub ResizeError is Shown {
+  fn text(self) -> Text {
+    match self {
+      :frozen => "the tuning is frozen"
+      :no_finished_round => "no round has finished yet"
+      :too_few_copies => "there have to be at least two copies"
+      :too_crowded => "{LadderError.too_crowded}"
+    }
+  }
+}
+
 pub type Tuner {
   ladder: Ladder,
   placement: Placement,
@@ -60,12 +75,14 @@ pub type Tuner {
   // A round never runs over.
   claim @tally.steps < @tally.length
 
-  // The two ends never move, and no rung comes or goes.
+  // The two ends never move.
   claim every pub method {
-    @copies() == (old self).copies()
-      and @temperatures()[0] == (old self).temperatures()[0]
+    @temperatures()[0] == (old self).temperatures()[0]
       and @temperatures().last() == (old self).temperatures().last()
   }
+
+  // No rung comes or goes unless the user asks.
+  claim every pub method except [resize] { @copies() == (old self).copies() }
 
   // Freezing is for good, and nothing changes a frozen ladder.
   claim every pub method {
@@ -153,7 +170,8 @@ pub fn Tuner.copy_at(self, rung: Int) -> Size {
 
 // How many times any copy has gone from the hottest rung to the coldest and back.
 pub fn Tuner.round_trips(self) -> Size {
-  claim result == range_list(0, @copies()).sum(copy_id => @round_trips_of(copy_id))
+  spec by_running_copies = range_list(0, @copies()).sum(copy_id => @round_trips_of(copy_id))
+  claim result == by_running_copies + @retired_round_trips()
 
   @trips.total
 }
@@ -169,9 +187,12 @@ pub fn Tuner.round_trips_of(self, copy_id: Int) -> Size {
   @trips.made_by(copy_id)
 }
 
+// The share that was made by copies that `resize` has since retired.
+pub fn Tuner.retired_round_trips(self) -> Size { @trips.retired }
+
 pub fn Tuner.rounds_finished(self) -> Size { @tally.rounds_finished }
 
-// How many random numbers `step` takes. It's the same at every step.
+// How many random numbers `step` takes. It only changes with the number of copies.
 pub fn Tuner.draws_per_step(self) -> Size { @copies() / 2 }
 
 // Takes each copy's energy, in the order of the copies and not of the rungs, and `draws_per_step()`
@@ -290,6 +311,25 @@ fn Tuner.measure_top_gap(edit self, energies: [F64], chances: [F64]) {
 fn Tuner.respace(edit self, round: Round) {
   // If the new rungs would be too close to tell apart, the old ones serve for another round.
   @ladder = round.respaced(@copies()) else return
+}
+
+// Changes the number of copies, and moves to the ladder that the last finished round suggests for
+// that many. Returns where each copy's state comes from, in the order of their new numbers. The
+// round that's under way starts again. Asking for the number that's running changes nothing.
+pub fn Tuner.resize(edit self, copies: Int) -> List<Origin> fails ResizeError {
+  if @is_frozen { fail :frozen }
+  round = @last_round else fail :no_finished_round
+  if copies < 2 { fail :too_few_copies }
+  suggested = round.respaced(copies) else fail :too_crowded
+
+  origins = if copies < @copies() { @placement.shrink(copies) } else { @placement.grow(copies) }
+  if copies != @ladder.size() {
+    @trips.hand_over(origins)
+    @tally.restart(gaps: copies - 1)
+    @ladder = suggested
+  }
+
+  origins
 }
 
 // Keeps the temperatures as they are from now on. Swaps, round trips and the measuring of rounds
