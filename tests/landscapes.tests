@@ -16,6 +16,9 @@ pub type Landscape =
   // `switches(20)`, plus this penalty for a broken constraint. At a temperature T, the odds that
   // it's broken are exp(20 - penalty / T) to 1.
   | constrained(penalty: F64)
+  // A bowl in this many dimensions, which is at least 2. Its energy is the temperature times half
+  // the sum of that many squared standard normal numbers.
+  | bowl(dimensions: Int)
   | posterior(Posterior)
   // Like that, but nine in ten of the states at an infinite temperature have this energy.
   | mostly_forbidden(Posterior, energy: F64)
@@ -43,6 +46,19 @@ fn sample_switches(count: Int, temperature: F64, edit rng: Rng) -> F64 {
   F64(on)
 }
 
+// Half the sum of n squared normal numbers has the gamma distribution of shape n / 2. This draws
+// from that exactly, and far faster, by the method of Marsaglia and Tsang (2000).
+fn sample_gamma(shape: F64, edit rng: Rng) -> F64 {
+  center = shape - 1.0 / 3.0
+  loop {
+    normal = rng.normal()
+    cube = (1.0 + normal / (9.0 * center).sqrt()).powi(3)
+    if cube > 0.0 and rng.float().ln() < 0.5 * normal.powi(2) + center * (1.0 - cube + cube.ln()) {
+      return center * cube
+    }
+  }
+}
+
 fn Landscape.sample(self, temperature: F64, edit rng: Rng) -> F64 {
   match self {
     :normal(deviation) => deviation * (rng.normal() - deviation / temperature)
@@ -55,6 +71,7 @@ fn Landscape.sample(self, temperature: F64, edit rng: Rng) -> F64 {
       is_broken = rng.chance(1.0 / (1.0 + (penalty / temperature - 20.0).exp()))
       sample_switches(20, temperature, edit rng) + if is_broken { penalty } else { 0.0 }
     }
+    :bowl(dimensions) => temperature * sample_gamma(F64(dimensions) / 2.0, edit rng)
     :posterior(posterior) => posterior.sample(temperature, edit rng)
     :mostly_forbidden(posterior, energy) => {
       is_forbidden = not temperature.is_finite() and rng.chance(0.9)
