@@ -110,6 +110,9 @@ pub fn Ladder.respaced(self, rejection_rates: [F64], size: Int, top_scale: F64 =
     gap = distances[1..distances.size - 1].partition_point(start => start <= distance)
     fraction = (distance - distances[gap]) / (distances[gap + 1] - distances[gap])
     temperatures.push(@temperature_in(gap, fraction, rejection_rates, top_scale))
+
+    // Giving up early lets an absurd size be refused before it has used up the memory.
+    if temperatures[rung] <= temperatures[rung - 1] { return none }
   }
 
   temperatures.push(@hottest())

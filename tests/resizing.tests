@@ -98,6 +98,17 @@ test "a copy that continues finishes its trip, and a new one has none to finish"
   expect holders(tuner) == [1, 0, 2] and counts(tuner) == [1, 1, 0]
 }
 
+test "a ladder of many thousands of rungs grows and shrinks too" {
+  var tuner = Tuner.new(1.0, 100.0, 100_001, first_round_steps: 1)
+  run(edit tuner, 1)
+  before = holders(tuner)
+  expect tuner.resize(200_001).count(origin => origin.is_new) == 100_000
+  for rung, copy_id in before { expect tuner.copy_at(2 * rung) == copy_id }
+
+  expect tuner.resize(100_001).all(origin => not origin.is_new)
+  expect holders(tuner) == before
+}
+
 // Takes steps in which the hottest copy's energy is this far above all the others.
 fn run_with_top_rise(edit tuner: Tuner, steps: Int, rise: F64) {
   for _ in 0..steps {
@@ -149,7 +160,13 @@ test "a request for rungs that can't be told apart is refused" {
   expect_refusal(after_steps([1.0, 1.0 + F64.epsilon()], steps: each(16, 26)), 3, :too_crowded)
 }
 
-test "that goes for the number that's running too, if the last round has no room for it" {
+test "a request for more copies than there are floats is refused at once" {
+  var tuner = Tuner.new(1.0, each(16.0, 1e300, F64.infinity()), 3)
+  run_with_top_rise(edit tuner, steps: 16, rise: each(0.0, 1e9))
+  expect_refusal(tuner, Int.max_value(), :too_crowded)
+}
+
+test "even the number that's running is refused if the last round has no room for it" {
   var tuner = Tuner.from_temperatures([1.0, 1.0 + F64.epsilon(), 4.0], first_round_steps: 1)
   _ = tuner.step([0.0, F64.infinity(), 0.0], [0.5])
   expect_refusal(tuner, 3, :too_crowded)
