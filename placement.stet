@@ -30,8 +30,18 @@ pub fn Placement.new(size: Size) -> Placement {
 
 // Puts each copy on the rung that's listed for it.
 fn Placement.on(take rungs: List<Size>) -> Placement {
+  proved require rungs.all_distinct(rung => rung) and every rung in rungs { rung < rungs.size }
+
+  claim result.rungs == old rungs
+
   var holders = List.filled(rungs.size, Size(0))
-  for copy_id, rung in rungs { holders[rung] = copy_id }
+  for copy_id, rung in rungs {
+    invariant every placed in 0..copy_id { holders[rungs[placed]] == placed }
+
+    holders[rung] = copy_id
+  }
+
+  proof pigeonhole_in_range(rungs, rung => rung, 0, rungs.size)
   Placement { holders, rungs }
 }
 
@@ -74,11 +84,20 @@ fn Placement.swap(edit self, gap: Size) -> Swap {
 pub fn Placement.grow(edit self, size: Size) -> List<Origin> {
   proved require 2 <= @size() <= size
 
+  claim @size() == size and has_grown(result, old self, self)
+  claim is_handover(result, old self, self)
+
   places = spread(@size(), over: size)
   var rungs = @rungs.map(rung => places[rung])
   var origins = List.filled_by(@size(), old_copy => Origin { old_copy, is_new: false })
   for gap in 0..@size() - 1 {
+    invariant rungs.size == @size() + places[gap] - gap
+    invariant @is_filled_below(places[gap], places, rungs, origins)
+
     for rung in places[gap] + 1..places[gap + 1] {
+      invariant rungs.size == @size() + rung - gap - 1
+      invariant @is_filled_below(rung, places, rungs, origins)
+
       // States warm up faster than they cool, so a new copy starts from the one below it.
       origins.push(Origin { old_copy: @holders[gap], is_new: true })
       rungs.push(rung)
@@ -89,10 +108,40 @@ pub fn Placement.grow(edit self, size: Size) -> List<Origin> {
   origins
 }
 
+// The old copies are on their new places, and the new ones so far are in order below this rung,
+// each in the gap above the copy that it comes from.
+spec fn Placement.is_filled_below(
+  self,
+  limit: Int,
+  places: [Size],
+  rungs: [Size],
+  origins: [Origin],
+) -> Bool {
+  places.size == @size()
+    and @size() <= rungs.size == origins.size
+    and (every id in 0..@size() {
+      rungs[id] == places[@rungs[id]] and origins[id].old_copy == id and not origins[id].is_new
+    })
+    and (every id in @size()..rungs.size {
+      parent = origins[id].old_copy
+      origins[id].is_new
+        and parent < @size()
+        and @rungs[parent] + 1 < @size()
+        and places[@rungs[parent]] < rungs[id] < places[@rungs[parent] + 1]
+        and rungs[id] < limit
+    })
+    and every later in @size()..rungs.size {
+      every earlier in @size()..later { rungs[earlier] < rungs[later] }
+    }
+}
+
 // Keeps the copies on `size` evenly spread rungs, and retires the others. Returns where each copy
 // comes from, since those that stay are renumbered in the order of their old numbers.
 pub fn Placement.shrink(edit self, size: Size) -> List<Origin> {
   proved require 2 <= size <= @size()
+
+  claim @size() == size and has_shrunk(result, old self, self)
+  claim is_handover(result, old self, self)
 
   staying = spread(size, over: @size()).map(rung => @holders[rung])
   var rungs = List.filled_by(size, rung => Size(rung))
@@ -106,6 +155,12 @@ pub fn Placement.shrink(edit self, size: Size) -> List<Origin> {
 // two that are equally near, it's the colder.
 fn spread(rungs: Size, over: Size) -> List<Size> {
   proved require 2 <= rungs <= over
+
+  claim result.size == rungs and result[0] == 0 and result[rungs - 1] == over - 1
+  claim every rung, place in result { place < over and is_nearest(place, rung, rungs, over) }
+  claim every hot in 0..rungs {
+    every cold in 0..hot { result[cold] < result[hot] }
+  }
 
   (short_gaps, long_gaps) = (i128(rungs - 1), i128(over - 1))
   List.filled_by(rungs, rung => Size((i128(rung) * long_gaps + (short_gaps - 1) / 2) / short_gaps))
@@ -137,4 +192,67 @@ spec fn no_copy_swaps_twice(swaps: [Swap]) -> Bool {
       not swaps[earlier].involves(swap.heated) and not swaps[earlier].involves(swap.cooled)
     }
   }
+}
+
+// What has to hold however the number of copies changes. No copy is continued twice, those that
+// continue keep their order, and the two on the ends stay there.
+pub spec fn is_handover(origins: [Origin], before: Placement, after: Placement) -> Bool {
+  origins.size == after.size()
+    and before.size() >= 2
+    and after.size() >= 2
+    and (every origin in origins { origin.old_copy < before.size() })
+    and origins[after.holders[0]].continues(before.holders[0])
+    and origins[after.holders[after.size() - 1]].continues(before.holders[before.size() - 1])
+    and every a, first in origins {
+      every b, second in origins {
+        if not first.is_new and not second.is_new and after.rungs[a] < after.rungs[b] {
+          before.rungs[first.old_copy] < before.rungs[second.old_copy]
+        }
+      }
+    }
+}
+
+pub spec fn Origin.continues(self, copy_id: Int) -> Bool { @old_copy == copy_id and not @is_new }
+
+// Each old copy keeps its number, and moves to the nearest rung. The new ones are numbered coldest
+// first, and each comes from the nearest old copy below it.
+pub spec fn has_grown(origins: [Origin], before: Placement, after: Placement) -> Bool {
+  (m, n) = (before.size(), after.size())
+  m <= n == origins.size
+    and (every id in 0..m {
+      origins[id].continues(id) and is_nearest(after.rungs[id], before.rungs[id], m, n)
+    })
+    and (every id in m..n {
+      parent = origins[id].old_copy
+      origins[id].is_new
+        and parent < m
+        and after.rungs[parent] < after.rungs[id]
+        and every other in 0..m {
+          not (after.rungs[parent] < after.rungs[other] < after.rungs[id])
+        }
+    })
+    and every later in m..n {
+      every earlier in m..later { after.rungs[earlier] < after.rungs[later] }
+    }
+}
+
+// Each rung goes to the copy on the nearest old one, and those are in the order of their old
+// numbers.
+pub spec fn has_shrunk(origins: [Origin], before: Placement, after: Placement) -> Bool {
+  (m, n) = (before.size(), after.size())
+  m >= n == origins.size
+    and (every id, origin in origins {
+      not origin.is_new
+        and origin.old_copy < m
+        and is_nearest(before.rungs[origin.old_copy], after.rungs[id], n, m)
+    })
+    and every later in 0..n {
+      every earlier in 0..later { origins[earlier].old_copy < origins[later].old_copy }
+    }
+}
+
+// Whether `place` is under half a rung above `rung * (long - 1) / (short - 1)`, or at most half a
+// rung below it.
+spec fn is_nearest(place: Int, rung: Int, short: Int, long: Int) -> Bool {
+  -(short - 1) <= 2 * (place * (short - 1) - rung * (long - 1)) < short - 1
 }
