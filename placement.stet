@@ -201,6 +201,7 @@ pub spec fn is_handover(origins: [Origin], before: Placement, after: Placement) 
     and before.size() >= 2
     and after.size() >= 2
     and (every origin in origins { origin.old_copy < before.size() })
+    and continues_none_twice(origins)
     and origins[after.holders[0]].continues(before.holders[0])
     and origins[after.holders[after.size() - 1]].continues(before.holders[before.size() - 1])
     and every a, first in origins {
@@ -210,6 +211,14 @@ pub spec fn is_handover(origins: [Origin], before: Placement, after: Placement) 
         }
       }
     }
+}
+
+pub spec fn continues_none_twice(origins: [Origin]) -> Bool {
+  every later, origin in origins {
+    every earlier in 0..later {
+      origin.is_new or not origins[earlier].continues(origin.old_copy)
+    }
+  }
 }
 
 pub spec fn Origin.continues(self, copy_id: Int) -> Bool { @old_copy == copy_id and not @is_new }

@@ -32,6 +32,10 @@ pub type Round {
 // The temperatures that the round ran at, coldest first.
 pub fn Round.temperatures(self) -> [F64] { @ladder.temperatures }
 
+internal spec fn Round.ran_between_ends_of(self, other: Ladder) -> Bool {
+  @ladder.coldest() == other.coldest() and @ladder.hottest() == other.hottest()
+}
+
 // How many copies are worth running between these two ends.
 pub fn Round.advice(self) -> Advice {
   claim 2 <= result.copies() < 2 * @temperatures().size

@@ -72,6 +72,9 @@ pub type Tuner {
   claim @tally.gaps() == @ladder.size() - 1
   claim if @last_round is some(round) { round.number <= @tally.rounds_finished }
 
+  // Every round ran between the same two ends as the ladder that's in use.
+  claim if @last_round is some(round) { round.ran_between_ends_of(@ladder) }
+
   // A round never runs over.
   claim @tally.steps < @tally.length
 
@@ -309,6 +312,8 @@ fn Tuner.measure_top_gap(edit self, energies: [F64], chances: [F64]) {
 }
 
 fn Tuner.respace(edit self, round: Round) {
+  proved require round.ran_between_ends_of(@ladder)
+
   // If the new rungs would be too close to tell apart, the old ones serve for another round.
   @ladder = round.respaced(@copies()) else return
 }
@@ -317,13 +322,69 @@ fn Tuner.respace(edit self, round: Round) {
 // that many. Returns where each copy's state comes from, in the order of their new numbers. The
 // round that's under way starts again. Asking for the number that's running changes nothing.
 pub fn Tuner.resize(edit self, copies: Int) -> List<Origin> fails ResizeError {
+  claim if old @is_frozen {
+    fails :frozen
+  } else if old @last_round is some(round) {
+    if copies < 2 {
+      fails :too_few_copies
+    } else if round.temperatures_for(copies) returns _ {
+      succeeds
+    } else {
+      fails :too_crowded
+    }
+  } else {
+    fails :no_finished_round
+  }
+
+  spec changes = copies != (old self).copies()
+  claim if fails or not changes { identical(self, old self) }
+  claim if succeeds { @copies() == copies and result.size == copies }
+  claim if succeeds and not changes {
+    every copy_id, origin in result { origin.continues(copy_id) }
+  }
+
+  // The ladder is the one that the last round suggests, and the round under way starts again.
+  claim identical(@last_round, old @last_round) and @steps == old @steps
+  claim if succeeds and changes {
+    @last_round is some(round)
+      and round.temperatures_for(copies) returns suggested
+      and identical(@temperatures(), suggested)
+      and @has_restarted_round(old self)
+  }
+
+  claim if succeeds { placement.is_handover(result, old @placement, @placement) }
+  claim if succeeds {
+    if copies < (old self).copies() {
+      placement.has_shrunk(result, old @placement, @placement)
+    } else {
+      placement.has_grown(result, old @placement, @placement)
+    }
+  }
+
+  // No round trip is added or lost, and each stays with the copy that made it.
+  claim @round_trips() == (old self).round_trips()
+  claim if succeeds {
+    every copy_id, origin in result {
+      inherited = if origin.is_new { 0 } else { (old self).round_trips_of(origin.old_copy) }
+      @round_trips_of(copy_id) == inherited
+    }
+  }
+
+  // So the round trips are still right for all that has happened, and so are those under way.
+  claim every history: List<Ends> {
+    if succeeds and changes and (old @trips).has_counted(history) {
+      @trips.has_counted(trips.renumbered(history, result))
+    }
+  }
+
   if @is_frozen { fail :frozen }
   round = @last_round else fail :no_finished_round
   if copies < 2 { fail :too_few_copies }
   suggested = round.respaced(copies) else fail :too_crowded
 
-  origins = if copies < @copies() { @placement.shrink(copies) } else { @placement.grow(copies) }
-  if copies != @ladder.size() {
+  running = @copies()
+  origins = if copies < running { @placement.shrink(copies) } else { @placement.grow(copies) }
+  if copies != running {
     @trips.hand_over(origins)
     @tally.restart(gaps: copies - 1)
     @ladder = suggested
@@ -438,6 +499,16 @@ spec fn Tuner.is_in_next_round(self, before: Tuner) -> Bool {
     and @round_start() == @steps
     and @round_end() == @steps + 2 * round.steps
     and @trips_before_round() == @round_trips()
+}
+
+// The same round is under way, but it has all of its steps to go, and has measured nothing.
+spec fn Tuner.has_restarted_round(self, before: Tuner) -> Bool {
+  @rounds_finished() == before.rounds_finished()
+    and @round_start() == @steps
+    and @round_end() == @steps + before.round_end() - before.round_start()
+    and @trips_before_round() == @round_trips()
+    and @tally.rejections.all(total => total == 0.0)
+    and identical(@tally.top_rises, Rises.new())
 }
 
 // The ladder is the one that the round suggests, or the one that it ran on if it can't suggest any.

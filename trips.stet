@@ -62,19 +62,52 @@ pub fn Trips.observe(edit self, coldest: Size, hottest: Size) -> Bool {
 // Hands each copy's count and leg on to the copy that continues it, or retires it if none does.
 pub fn Trips.hand_over(edit self, origins: [Origin]) {
   proved require every origin in origins { origin.old_copy < @copies() }
+  proved require placement.continues_none_twice(origins)
+
+  claim @copies() == origins.size and @total == old @total
+  claim every copy_id, origin in origins { @travelers[copy_id] == (old self).inherited_by(origin) }
+
+  claim every history: List<Ends> {
+    if (old self).has_counted(history) { @has_counted(renumbered(history, origins)) }
+  }
 
   var left = replace(edit @travelers, [])
-  for origin in origins {
+  for copy_id, origin in origins {
+    invariant left.size == (old self).copies() and @travelers.size == copy_id
+    invariant @total == @travelers.sum(each => each.trips) + left.sum(each => each.trips) + @retired
+    invariant every done in 0..copy_id {
+      @travelers[done] == (old self).inherited_by(origins[done])
+    }
+
+    invariant every to_do in copy_id..origins.size {
+      origins[to_do].is_new
+        or left[origins[to_do].old_copy] == (old @travelers)[origins[to_do].old_copy]
+    }
+
     var traveler = Traveler {}
     if not origin.is_new { swap(edit traveler, edit left[origin.old_copy]) }
     @travelers.push(traveler)
   }
 
   @retired += left.sum(traveler => traveler.trips)
+  prove every history: List<Ends> {
+    if (old self).has_counted(history) { @has_counted(renumbered(history, origins)) }
+  } by {
+    prove every copy_id in 0..origins.size { has_same_past(history, origins, copy_id) } by {
+      renumbering_keeps_the_past(history, origins, copy_id)
+    }
+  }
+}
+
+spec fn Trips.inherited_by(self, origin: Origin) -> Traveler {
+  require origin.old_copy < @copies()
+
+  if origin.is_new { Traveler { leg: :waiting, trips: 0 } } else { @travelers[origin.old_copy] }
 }
 
 // The copies that were on the two ends of the ladder at one time. A history has these for the
-// start, and for each step since. Only claims use one, so it's never stored.
+// start, and for each step since, in the copies' present numbers. Only claims use one, so it's
+// never stored.
 pub data Ends { coldest: Size, hottest: Size }
 
 // Whether every copy's count and leg are right for this history.
@@ -83,6 +116,53 @@ pub spec fn Trips.has_counted(self, history: [Ends]) -> Bool {
     traveler.trips == trips_in(history, copy_id)
       and (traveler.leg is not :waiting) == has_been_hottest(history, copy_id)
       and (traveler.leg is :going_up) == is_on_way_back(history, copy_id)
+  }
+}
+
+// The same history in the copies' new numbers. A retired copy gets a number that no copy has.
+pub spec fn renumbered(history: [Ends], origins: [Origin]) -> [Ends] {
+  require origins.size < 1 << 56
+
+  history.map(ends => {
+    Ends { coldest: new_number(ends.coldest, origins), hottest: new_number(ends.hottest, origins) }
+  })
+}
+
+spec fn new_number(old_copy: Size, origins: [Origin]) -> Size {
+  require origins.size < 1 << 56
+
+  origins.find_where(origin => origin.continues(old_copy)) else origins.size
+}
+
+// A copy that continues has been where its old self was, and a new one has been nowhere.
+spec fn has_same_past(history: [Ends], origins: [Origin], copy_id: Int) -> Bool {
+  require 0 <= copy_id < origins.size < 1 << 56
+
+  now = renumbered(history, origins)
+  origin = origins[copy_id]
+  trips_in(now, copy_id) == (if origin.is_new { 0 } else { trips_in(history, origin.old_copy) })
+    and has_been_hottest(now, copy_id)
+      == (not origin.is_new and has_been_hottest(history, origin.old_copy))
+    and is_on_way_back(now, copy_id)
+      == (not origin.is_new and is_on_way_back(history, origin.old_copy))
+}
+
+proof fn renumbering_keeps_the_past(history: [Ends], origins: [Origin], copy_id: Size) {
+  require copy_id < origins.size < 1 << 56
+  require placement.continues_none_twice(origins)
+
+  claim has_same_past(history, origins, copy_id)
+
+  now = renumbered(history, origins)
+  prove every turn, ends in history {
+    (now[turn].coldest == copy_id) == origins[copy_id].continues(ends.coldest)
+      and (now[turn].hottest == copy_id) == origins[copy_id].continues(ends.hottest)
+  }
+
+  if history.size > 0 {
+    earlier = history[..history.size - 1]
+    renumbering_keeps_the_past(earlier, origins, copy_id)
+    prove now[..now.size - 1] == renumbered(earlier, origins)
   }
 }
 
