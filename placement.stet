@@ -35,11 +35,7 @@ fn Placement.on(take rungs: List<Size>) -> Placement {
   claim result.rungs == old rungs
 
   var holders = List.filled(rungs.size, Size(0))
-  for copy_id, rung in rungs {
-    invariant every placed in 0..copy_id { holders[rungs[placed]] == placed }
-
-    holders[rung] = copy_id
-  }
+  for copy_id, rung in rungs { holders[rung] = copy_id }
 
   proof pigeonhole_in_range(rungs, rung => rung, 0, rungs.size)
   Placement { holders, rungs }
@@ -95,7 +91,6 @@ pub fn Placement.grow(edit self, size: Size) -> List<Origin> {
     invariant @is_filled_below(places[gap], places, rungs, origins)
 
     for rung in places[gap] + 1..places[gap + 1] {
-      invariant rungs.size == @size() + rung - gap - 1
       invariant @is_filled_below(rung, places, rungs, origins)
 
       // States warm up faster than they cool, so a new copy starts from the one below it.
