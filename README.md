@@ -49,9 +49,10 @@ Copies and rungs are numbered from 0, and rung 0 is the coldest. Lower energies 
 | `step(energies, draws)` | Takes each copy's energy and `draws_per_step()` uniform numbers from 0 to 1. Makes the swaps, and returns them. |
 | `temperature_of(copy_id)` | Where a copy should search now. Ask after every step, since respacing changes it too. |
 | `temperatures()`, `rung_of(copy_id)`, `copy_at(rung)` | The ladder, and who's where. |
-| `round_trips()`, `round_trips_of(copy_id)` | Trips from the hottest rung to the coldest and back. |
+| `round_trips()`, `round_trips_of(copy_id)`, `retired_round_trips()` | Trips from the hottest rung to the coldest and back. The total is the copies' counts plus those of retired copies. |
 | `rounds_finished()`, `last_round` | How far tuning has come, and what the latest round measured. |
-| `freeze()` | Stops respacing for good. Swaps and measuring carry on. |
+| `resize(copies)` | [Changes the number of copies](#changing-the-number-of-copies), and returns where each one's state comes from. |
+| `freeze()` | Stops respacing and resizing for good. Swaps and measuring carry on. |
 
 The first round has 16 steps, or the `first_round_steps` that you pass to either constructor, and each later one is twice as long. The ladder is respaced as each ends, by that round's rates and by where earlier rounds found the rejections. It's tuned once a round's `rejection_rates` are about equal, which typically takes 6 to 10 rounds. That goes for an infinite hottest temperature too, since the tuner finds the scale of your energies from your reports. A slow search can take a few rounds more, since its rates only settle once its copies have caught up with their temperatures, and so can [a huge penalty or a sharp phase change](#a-narrow-band-of-rejections). An end may be many powers of ten colder or hotter than it needs to be, such as 1e-9 for "about zero". The ladder moves after a round is measured, so look at the rates once more after you freeze.
 
@@ -60,11 +61,78 @@ The first round has 16 steps, or the `first_round_steps` that you pass to either
 | `number`, `steps`, `temperatures()` | Which round it was, and the ladder that it ran on. |
 | `rejection_rates`, `round_trips` | What it measured. |
 | `advice()` | `:about(n)` copies, at which each gap would reject half of its swaps. That gives close to the most round trips for each copy. It's `:at_least(n)` if some gap was too wide to measure: tune for longer, or if the rates are already even, run `n` copies and ask again. Neither helps with [a top gap that can't be closed](#a-top-gap-that-cant-be-closed). |
-| `temperatures_for(copies)` | A tuned ladder of another size, to pass to `Tuner.from_temperatures`. For the round's own number of copies, it's the ladder that tuning moves to. A round that you keep always gives the same answer. |
+| `temperatures_for(copies)` | A tuned ladder of any size, which is the one that `resize` moves to, or tuning does for the round's own number of copies. You can also pass it to `Tuner.from_temperatures`. A round that you keep always gives the same answer. |
 
-A step's time is linear in the copies, at 10 to 20 ns each, measured with 32 copies up to a million. The step that ends a round takes about 200 ns more for each copy and each round so far, and the tuner keeps two numbers for each of those. The method is that of Syed, Bouchard-Côté, Deligiannidis and Doucet, "Non-reversible parallel tempering" (2022), apart from the use of earlier rounds.
+A step's time is linear in the copies, at 10 to 20 ns each, measured with 32 copies up to a million. The step that ends a round takes about 200 ns more for each copy in each round so far, and the tuner keeps two numbers for each of those. A `resize` takes about as long as that step, plus some 200 ns for each copy that you ask for. The method is that of Syed, Bouchard-Côté, Deligiannidis and Doucet, "Non-reversible parallel tempering" (2022), apart from the use of earlier rounds.
 
 demo/main.stet searches for a short tour of 25 towns, and prints how a badly guessed ladder evens out. Build it with `stet build demo/main.stet -o tmp/demo`, and run `tmp/demo`.
+
+## Changing the number of copies
+Between any two steps, `resize(n)` goes to `n` copies, on the ladder that the last finished round suggests. The tuner keeps its round trips and all that tuning has learned. It never acts on its advice unless you ask. This program starts with 4 copies of a search in 30 dimensions, follows the advice for eight rounds, and then freezes:
+
+```stet
+import random { Rng }
+import local/tempering { Tuner }
+
+// One copy of the search, in a bowl.
+type Walker { point: List<F64>, rng: Rng }
+
+fn Walker.energy(self) -> F64 { @point.sum(x => 0.5 * x * x) }
+
+fn Walker.search(edit self, temperature: F64) {
+  for edit x in @point {
+    proposal = x + 2.0 * temperature.sqrt() * @rng.normal()
+    if @rng.float() < (0.5 * (x * x - proposal * proposal) / temperature).exp() { x = proposal }
+  }
+}
+
+fn run_round(edit tuner: Tuner, edit walkers: List<Walker>, edit rng: Rng) {
+  goal = tuner.rounds_finished() + 1
+  while tuner.rounds_finished() < goal {
+    for copy_id in 0..tuner.copies() { walkers[copy_id].search(tuner.temperature_of(copy_id)) }
+    draws = List.filled_by(tuner.draws_per_step(), _ => rng.float())
+    _ = tuner.step(walkers.map(walker => walker.energy()), draws)
+  }
+}
+
+fn main() {
+  var tuner = Tuner.new(coldest: 1.0, hottest: 100.0, copies: 4), rng = random.new(1)
+  var walkers = List.filled_by(tuner.copies(), _ => {
+    Walker { point: List.filled(30, 0.0), rng: random.new(rng.next()) }
+  })
+
+  for _ in 0..8 {
+    run_round(edit tuner, edit walkers, edit rng)
+    round = tuner.last_round else panic("a round has just finished")
+    origins = tuner.resize(round.advice().copies())
+
+    // Rearrange the states. A new copy takes an old one's point, but not its random numbers.
+    walkers = origins.map(origin => {
+      var walker = copy walkers[origin.old_copy]
+      if origin.is_new { walker.rng = random.new(rng.next()) }
+      walker
+    })
+  }
+
+  // Tune the last ladder for one more round, and only then freeze it.
+  run_round(edit tuner, edit walkers, edit rng)
+  tuner.freeze()
+
+  run_round(edit tuner, edit walkers, edit rng)
+  Console.print("{tuner.copies()} copies, {tuner.round_trips()} round trips")
+  if tuner.last_round is some(round) {
+    Console.print("rejected: {round.rejection_rates.map(rate => rate.to_fixed(2)).join(" ")}")
+  }
+}
+```
+
+`resize` returns an `Origin` for each copy, in the order of their new numbers. The copy takes the state of `old_copy`, and continues that copy unless it `is_new`. Growing keeps the old copies' numbers, and starts each new one from the nearest old copy below it. Shrinking retires some copies, and renumbers the others.
+
+- **New copies need their own random numbers.** If a state holds a generator, seed a new copy's afresh. Otherwise it shadows the copy that it came from, and the two aren't independent.
+- **Run one more round before you freeze.** The new ladder hasn't been measured yet, and the new copies have to warm up to their temperatures.
+- **It's cheapest to ask as a round ends.** The round under way starts again with its full length, and drops what it had measured. Trips that had ended in it count toward the total, but toward no round.
+
+It fails with the first of these that applies, and then changes nothing: `:frozen`, `:no_finished_round`, `:too_few_copies` for under 2, or `:too_crowded` if the rungs would be too close to tell apart. Otherwise, asking for the number that you already run changes nothing either, and each copy continues itself.
 
 ## A top gap that can't be closed
 A forbidden state never moves down to take the place of an allowed one. So if nine in ten of the states at an infinite hottest temperature are forbidden, the top gap rejects at least 90% of its swaps wherever the rungs are. You can recognize such a gap by comparing a few rounds:
@@ -74,7 +142,7 @@ A forbidden state never moves down to take the place of an allowed one. So if ni
 
 Tuning for longer won't help, and nor will more copies, though the advice stays `:at_least` if that rate is over 75%. The other gaps are still tuned, and the allowed states still make round trips, so freeze once the other rates have settled. For more trips, keep the hottest copy out of forbidden states, as your search does at a finite temperature.
 
-Under a finite hottest temperature, a copy that's stuck in a forbidden state rises to the top and stays there. The top gap then rejects everything, there are no round trips, and the rungs below it crowd upward. If they run out of room, the ladder stops moving and `temperatures_for` fails with `:too_crowded`. Tuning recovers once you put that copy in an allowed state.
+Under a finite hottest temperature, a copy that's stuck in a forbidden state rises to the top and stays there. The top gap then rejects everything, there are no round trips, and the rungs below it crowd upward. If they run out of room, the ladder stops moving, and `temperatures_for` and `resize` fail with `:too_crowded`, even for the number that you run. Tuning recovers once you put that copy in an allowed state.
 
 ## A narrow band of rejections
 With a huge penalty or a sharp phase change, many rejections come from one narrow band of temperatures, and a gap that spans it rejects everything. No report shows where in that gap the band is, so the tuner closes in on it round by round, and a narrower band takes more rounds. Until then, round trips are few or none, and the advice is `:at_least`.
@@ -93,28 +161,31 @@ This is the round from which no gap rejected over 75% any more, for at least 95 
 | 1e11 | 6 | 5 or sooner | 5 or sooner |
 | infinity | 9 | 8 | 6 |
 
-So with the advised copies, the limit in 12 rounds is a band of about 1 in 10,000. Each further factor of ten takes about three more rounds, which is eight times the steps. Beyond that limit, it's cheaper to tune with two or three times the copies. Once their advice is `:about(n)`, start a new tuner from `temperatures_for(n)`, and let that one tune too before you freeze it. From 24 copies, that worked nine times in ten even for a band of 1 in 100,000,000. If you know where the band is, put rungs there with `from_temperatures`.
+So with the advised copies, the limit in 12 rounds is a band of about 1 in 10,000. Each further factor of ten takes about three more rounds, which is eight times the steps. Beyond that limit, it's cheaper to tune with two or three times the copies. Once their advice is `:about(n)`, run one more round, `resize` to its advice, and tune some more before you freeze. From 24 copies, no gap rejected over 75% in the next three rounds for 97 seeds of 100, even at a band of 1 in 100,000,000. Shrinking a round sooner did that for 81. If you know where the band is, put rungs there with `from_temperatures`.
 
 With few copies, a late round is now and then uneven again, in one or two runs of a hundred, and the next ones mend it. So look at the rates once more after you freeze.
 
 You may change the search while it's tuning. Rounds that a later one contradicts are forgotten, and the ladder is usually even again in the third round after a penalty is dropped. A band that moves has to be found again, which usually takes a round or two more than it would from a fresh start, and sometimes several. Rounds are long by then, so a new tuner is quicker.
 
 ## What's proved
-- The temperatures are always positive and strictly ordered. For a respacing, that holds because the new ladder is checked on every call, and the old one is kept if rounding made two rungs meet.
+- The temperatures are always positive and strictly ordered. For a respacing or a `resize`, that holds because the new ladder is checked on every call, and the old one is kept if rounding made two rungs meet.
 - The coldest and hottest temperatures are the ones that you gave, and never move.
 - Every copy holds exactly one rung, and every rung has exactly one copy.
 - In a step, a copy joins at most one swap, with its neighbor. The swaps that are returned are exactly the moves that were made.
 - Even and odd gaps take turns. On its turn, a gap swaps exactly when its random number is below its chance, or that chance is 1, as it always is for a hotter state whose energy is no higher. The chance for a worse state is only tested.
 - A new tuner isn't frozen, and only `freeze()` freezes it. Then it stays frozen, and no call changes the ladder.
-- Until then, every round's end moves the ladder to that round's `temperatures_for(copies())`, or leaves it if that fails. The ladder changes at no other time. Where a suggestion puts the rungs, and that it only fails when they'd be too close, are only tested.
+- Until then, every round's end moves the ladder to that round's `temperatures_for(copies())`, or leaves it if that fails. A `resize` to another number moves it to the last round's `temperatures_for` that number. The ladder changes at no other time, and only `resize` changes the number of copies. Where a suggestion puts the rungs, and that it only fails when they'd be too close, are only tested.
 - A round's advice depends only on its own ladder and what it measured. Its suggestions depend only on those and on what it remembers, which is the ladders and measurements of the rounds just before it, unchanged. It remembers at most one of those for each earlier round. How far back it remembers is only tested.
 - What earlier rounds measured never decides a swap, except through the temperatures.
-- The first round has the steps that you asked for, and each later one has twice as many as the one before, frozen or not.
-- A copy's count of round trips is how often it has gone from the hottest rung to the coldest and back. The total is the sum of those counts, and a round's count is of the trips that ended in it.
+- The first round has the steps that you asked for, and each later one has twice as many as the one before, frozen or not. A `resize` to another number starts the round under way again, with its full length and nothing measured. It leaves the last round and the count of steps as they are.
+- A copy's count of round trips is how often it has gone from the hottest rung to the coldest and back. The total is the sum of those counts and the retired ones, and a round's count is of the trips that ended in it since it last started.
 - A gap's rejection rate is its mean chance of a rejection in that round alone, as floats add it up. It's always from 0 to 1, given that each chance is, which is checked at every step.
 - Below an infinite temperature, the scale of the energies comes from that round alone, with each rise weighted by its chance of being rejected, and forbidden states left out. The formula that turns those into one scale is only tested.
 - The advice is for at least 2 copies, and for fewer than twice as many as were run. It's `:at_least` exactly when some rate is over 75%. The count itself is only tested.
 - A report is refused exactly when it has the wrong number of energies or draws, a NaN, or a draw outside 0 to 1. A refused report changes nothing.
+- In a `resize`, no copy is continued twice, growing loses none, and those that continue keep their order on the ladder. The coldest and hottest copies stay on their ends. Each copy's rung, number and origin follow the rules in NOTES.md.
+- A `resize` never adds a round trip or loses one. A copy that continues keeps its count and its place in its trip, and a new one has neither.
+- A `resize` is refused exactly when the tuning is frozen, no round has finished, the number is under 2, or the last round's `temperatures_for` fails, and it names the first of those. A refusal changes nothing, and nor does asking for the number that's running.
 
 These are about calls that return, so they don't rule out the panics below.
 
@@ -131,6 +202,7 @@ These are about calls that return, so they don't rule out the panics below.
 - An infinite hottest temperature tunes about as quickly as a well-chosen finite one, on posteriors of many widths and in many units, and so do the temperatures that a round suggests. That comparison uses independent energies.
 - A top gap that can't be closed shows the signs above, and states still make round trips.
 - The advice settles on the same count from too few copies or too many, and beats half or twice that count.
+- Tuning carries on well after a `resize`. Following the advice in 200 dimensions goes from 4 copies to an even ladder of about 49 in eight rounds. The gap at a huge penalty stays closed after shrinking from 24 copies to 10, for at least 19 seeds of 20.
 
 ## What's checked at run time
 - A copy or a rung that doesn't exist, or a first round of no steps, panics.
