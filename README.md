@@ -174,7 +174,7 @@ You may change the search while it's tuning. Rounds that a later one contradicts
 - In a step, a copy joins at most one swap, with its neighbor. The swaps that are returned are exactly the moves that were made.
 - Even and odd gaps take turns. On its turn, a gap swaps exactly when its random number is below its chance, or that chance is 1, as it always is for a hotter state whose energy is no higher. The chance for a worse state is only tested.
 - A new tuner isn't frozen, and only `freeze()` freezes it. Then it stays frozen, and no call changes the ladder.
-- Until then, every round's end moves the ladder to that round's `temperatures_for(copies())`, or leaves it if that fails. A `resize` to another number moves it to the last round's `temperatures_for` that number. The ladder changes at no other time, and only `resize` changes the number of copies. Where a suggestion puts the rungs, and that it only fails when they'd be too close, are only tested.
+- Until then, every round's end moves the ladder to that round's `temperatures_for(copies())`, or leaves it if that fails. A `resize` to another number moves it to the last round's `temperatures_for` that number. The ladder changes at no other time, and only `resize` changes the number of copies or retires any trips. Where a suggestion puts the rungs, and that it only fails when they'd be too close, are only tested.
 - A round's advice depends only on its own ladder and what it measured. Its suggestions depend only on those and on what it remembers, which is the ladders and measurements of the rounds just before it, unchanged. It remembers at most one of those for each earlier round. How far back it remembers is only tested.
 - What earlier rounds measured never decides a swap, except through the temperatures.
 - The first round has the steps that you asked for, and each later one has twice as many as the one before, frozen or not. A `resize` to another number starts the round under way again, with its full length and nothing measured. It leaves the last round and the count of steps as they are.

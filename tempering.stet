@@ -72,7 +72,7 @@ pub type Tuner {
   claim @tally.gaps() == @ladder.size() - 1
   claim if @last_round is some(round) { round.number <= @tally.rounds_finished }
 
-  // Every round ran between the same two ends as the ladder that's in use.
+  // The last round ran between the same two ends as the ladder that's in use.
   claim if @last_round is some(round) { round.ran_between_ends_of(@ladder) }
 
   // A round never runs over.
@@ -84,8 +84,10 @@ pub type Tuner {
       and @temperatures().last() == (old self).temperatures().last()
   }
 
-  // No rung comes or goes unless the user asks.
-  claim every pub method except [resize] { @copies() == (old self).copies() }
+  // No copy comes or goes unless the user asks, so no trips are retired either.
+  claim every pub method except [resize] {
+    @copies() == (old self).copies() and @retired_round_trips() == (old self).retired_round_trips()
+  }
 
   // Freezing is for good, and nothing changes a frozen ladder.
   claim every pub method {
@@ -463,6 +465,7 @@ spec fn Tuner.is_new(self, first_round_steps: Int) -> Bool {
     and @rounds_finished() == 0
     and @last_round is none
     and @trips.has_counted([@ends()])
+    and @retired_round_trips() == 0
     and @round_start() == 0
     and @trips_before_round() == 0
     and @tally.rejections.all(total => total == 0.0)

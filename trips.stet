@@ -20,7 +20,7 @@ pub type Trips {
 pub fn Trips.new(copies: Size) -> Trips {
   require copies >= 2
 
-  claim result.copies() == copies and result.total == 0
+  claim result.copies() == copies and result.total == 0 and result.retired == 0
   claim result.has_counted([Ends { coldest: 0, hottest: copies - 1 }])
 
   var travelers = List.filled(copies, Traveler {})
@@ -42,7 +42,7 @@ pub fn Trips.observe(edit self, coldest: Size, hottest: Size) -> Bool {
   require coldest < @copies() and hottest < @copies()
   proved require coldest != hottest
 
-  claim @copies() == (old self).copies()
+  claim @copies() == (old self).copies() and @retired == old @retired
   claim @total == old @total + if result { 1 } else { 0 }
   claim every history: List<Ends> {
     if (old self).has_counted(history) { @has_counted(history + [Ends { coldest, hottest }]) }
