@@ -1,7 +1,7 @@
 # Notes
 
 ## Open questions about the spec
-None.
+- May the tuner forget rounds that nothing contradicts? With a longest round, the rounds grow with the steps, so remembering them all would break rule 12, and each round's end would be slower than the last. The request for a longest round doesn't say. For now it does forget some, but only once rounds are cut short, by the rule below.
 
 ## Rules that must always hold
 1. My temperatures are always positive and strictly ordered.
@@ -15,10 +15,12 @@ None.
 9. What earlier rounds measured never decides a swap, except through the temperatures. A round's rejection rates, round trips and advice come from that round alone.
 10. A suggestion depends only on the ladders that were run and what was measured on them. A round that I keep gives the same suggestions however far the tuner goes on.
 11. Old measurements give way to new ones, so none can spoil my ladder for good.
-12. What the tuner remembers grows with the rounds, and not with the steps.
+12. What the tuner remembers grows with the rounds, and not with the steps. So once rounds are held to the longest, it soon stops growing at all.
 13. The number of copies changes only when I ask. That's also the only time that the ladder moves, apart from a round's end.
 14. When the number changes, no copy is continued twice, growing loses none, and those that continue keep their order on the ladder. The coldest and hottest copies stay on their ends.
 15. Changing the number never adds a round trip or loses one. The total is always the copies' counts plus the retired ones.
+16. No round ever has more steps than the longest that I set.
+17. The first round has the steps that I asked for, and each later one has twice the steps of the one before, or in either case the longest if that's fewer. That holds frozen or not, and after the number of copies changes.
 
 ## Other rules that a user would notice
 - An energy and a score are one thing, and lower is better.
@@ -31,11 +33,13 @@ None.
 - The round that has just ended decides how much each gap rejects, and so which gap each new rung goes in. Earlier rounds only say where in a gap its rejections lie, and a newer one overrules an older one. That goes for `temperatures_for` too, frozen or not.
 - Earlier rounds are used only if, at one of their rungs, they put the rejections more than 0.25 of a rate away from where the latest round alone would. Then the rules below apply to the parts that their rungs cut the gaps into.
 - Two rounds contradict each other if a gap in one rejected over 0.25 more than all the gaps that it overlaps in the other. The older one is then forgotten for good, along with every round before it.
+- If a round that was cut short would remember over 32 earlier ones, it forgets one of them for good. It keeps the latest 16, and of the others forgets the one whose highest and lowest rates were closest, or the oldest of those that tie.
 - A new tuner remembers nothing, even if it starts from a round's suggestion.
 - New rungs are interpolated in the logarithm of the temperature. Next to an infinite temperature, that holds up to the scale of the energies, and from there on they're interpolated in its inverse. The starting ladder has no scale, so it's all in the inverse.
 - That scale is a typical amount by which the hottest copy's energy was above its neighbor's, in the swaps that the round would have rejected. It's measured on a frozen ladder too. An amount of 10^300 or more counts as a forbidden state, and is left out.
 - Where a finite gap's neighbor rejects more densely than it does, its rejections are taken to lie next to that neighbor, at the neighbor's density, and the rest of the gap counts as empty. A gap with two neighbors gives half of its rejections to each. For this a rate `r` counts as `-ln(1 - r)`, so a gap that rejects everything is split evenly.
-- Freezing in the middle of a round keeps the ladder that's in use. Rounds go on doubling afterward, so `last_round` changes less and less often.
+- Freezing in the middle of a round keeps the ladder that's in use. Rounds go on doubling afterward, so `last_round` changes less and less often, until they reach the longest round, if there is one.
+- A round that's held to the longest is a round like any other. Until one is first cut short, a longest round changes no answer.
 - The advice aims at the most round trips for each copy that's run, and not at the most at any cost. It's twice the sum of the rejection rates, rounded, plus one, and never under 2. It says `at_least` if any rate is over 75%.
 - Going from `m` copies to `n` moves the ladder to exactly what the last finished round suggests for `n`. That round stays as it is, and earlier rounds are still used, whatever their numbers of copies.
 - In growing, the copy on old rung `j` keeps its number, and moves to the rung nearest `j(n-1)/(m-1)`. The empty rungs get new copies, numbered from `m`, coldest first. Each takes the state of the nearest old copy below it.
