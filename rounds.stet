@@ -1,5 +1,6 @@
 // Measures the ladder in rounds. Each round is twice as long as the one before, so the early ones
-// move the rungs quickly, and the later ones place them precisely.
+// move the rungs quickly, and the later ones place them precisely. The user may set a longest
+// round, at which they stop growing.
 
 import ./advice { Advice }
 import ./ladder { Ladder, LadderError }
@@ -108,6 +109,7 @@ pub proof fn only_measurements_matter(a: Round, b: Round, size: Int) {
 pub type Tally {
   pub readonly rounds_finished: Size = 0,
   pub readonly length: RoundLength,
+  pub readonly longest: RoundLength?,
   pub readonly steps: Size = 0,
   pub readonly round_trips: Size = 0,
   pub readonly rejections: List<F64>,
@@ -115,8 +117,10 @@ pub type Tally {
 }
   claim every total in @rejections { is_possible_total(total, @steps) }
 
-pub fn Tally.new(gaps: Size, length: RoundLength) -> Tally {
-  Tally { length, rejections: List.filled(gaps, 0.0) }
+// Starts a round of the wanted length, or of the longest if that's shorter.
+pub fn Tally.new(gaps: Size, wanted: RoundLength, longest: RoundLength?) -> Tally {
+  length = if longest is some(limit) { min(wanted, limit) } else { wanted }
+  Tally { length, longest, rejections: List.filled(gaps, 0.0) }
 }
 
 pub fn Tally.gaps(self) -> Size { @rejections.size }
@@ -128,7 +132,8 @@ pub fn Tally.record(edit self, swap_chances: [F64], ended_trip: Bool) {
   proved require every chance in swap_chances { 0.0 <= chance <= 1.0 }
 
   claim @gaps() == (old self).gaps() and @steps == old @steps + 1
-  claim @rounds_finished == old @rounds_finished and @length == old @length
+  claim @rounds_finished == old @rounds_finished
+  claim @length == old @length and @longest == old @longest
   claim @round_trips == old @round_trips + if ended_trip { 1 } else { 0 }
   claim identical(@top_rises, old @top_rises)
   claim every gap, chance in swap_chances {
@@ -151,7 +156,7 @@ pub fn Tally.record_top_rise(edit self, rise: F64, swap_chance: F64) {
 
 // Starts this round again on a ladder with this many gaps, and drops what it had measured.
 pub fn Tally.restart(edit self, gaps: Size) {
-  self = Tally { ..Tally.new(gaps, @length), rounds_finished: @rounds_finished }
+  self = Tally { ..Tally.new(gaps, @length, @longest), rounds_finished: @rounds_finished }
 }
 
 // If the round is over, returns what it measured and starts the next. No total is carried over,
@@ -159,11 +164,13 @@ pub fn Tally.restart(edit self, gaps: Size) {
 pub fn Tally.finish_if_due(edit self, measured: Ladder) -> Round? {
   require measured.size() == @gaps() + 1
 
-  claim @gaps() == (old self).gaps()
+  claim @gaps() == (old self).gaps() and @longest == old @longest
   claim (result is not none) == (old @steps >= old @length)
   claim if result is none { identical(self, old self) }
   claim if result is some(round) {
-    round.rejection_rates.size == @gaps() and @steps == 0 and @length == 2 * round.steps
+    round.rejection_rates.size == @gaps()
+      and @steps == 0
+      and @length == held_to(@longest, 2 * round.steps)
   }
 
   claim if result is some(round) {
@@ -196,8 +203,13 @@ pub fn Tally.finish_if_due(edit self, measured: Ladder) -> Round? {
     earlier: [],
   }
 
-  self = Tally { ..Tally.new(@gaps(), 2 * @steps), rounds_finished: @rounds_finished }
+  self = Tally { ..Tally.new(@gaps(), 2 * @steps, @longest), rounds_finished: @rounds_finished }
   round
+}
+
+// That many steps, or the longest round if there is one and it has fewer.
+pub spec fn held_to(longest: RoundLength?, steps: Int) -> Int {
+  if longest is some(limit) and limit < steps { limit } else { steps }
 }
 
 // Whether that many numbers from 0 to 1 could add up to this. At 2^53, adding 1 to a float stops

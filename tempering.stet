@@ -100,11 +100,13 @@ pub type Tuner {
   claim every pub method except [freeze] { @is_frozen == old @is_frozen }
 
 // Starts with the same ratio between each temperature and the next. `hottest` may be infinite.
+// Each round has twice the steps of the one before, but never more than `longest_round_steps`.
 pub fn Tuner.new(
   coldest: F64,
   hottest: F64,
   copies: Int,
   first_round_steps: RoundLength = default_first_round_steps,
+  longest_round_steps: RoundLength? = none,
 ) -> Tuner fails LadderError {
   claim if succeeds {
     result.copies() == copies
@@ -112,28 +114,34 @@ pub fn Tuner.new(
       and result.temperatures()[copies - 1] == hottest
   }
 
-  claim if succeeds { result.is_new(first_round_steps) }
+  claim if succeeds { result.is_new(first_round_steps, longest_round_steps) }
 
-  Tuner.on(Ladder.geometric(coldest, hottest, copies), first_round_steps)
+  Tuner.on(Ladder.geometric(coldest, hottest, copies), first_round_steps, longest_round_steps)
 }
 
-// Starts with one copy at each of these temperatures, which go from coldest to hottest.
+// Starts with one copy at each of these temperatures, which go from coldest to hottest. The
+// rounds are as in `new`.
 pub fn Tuner.from_temperatures(
   temperatures: [F64],
   first_round_steps: RoundLength = default_first_round_steps,
+  longest_round_steps: RoundLength? = none,
 ) -> Tuner fails LadderError {
   claim succeeds == ladder.is_ladder(temperatures)
   claim if succeeds { identical(result.temperatures(), temperatures) }
-  claim if succeeds { result.is_new(first_round_steps) }
+  claim if succeeds { result.is_new(first_round_steps, longest_round_steps) }
 
-  Tuner.on(Ladder.of(copy temperatures), first_round_steps)
+  Tuner.on(Ladder.of(copy temperatures), first_round_steps, longest_round_steps)
 }
 
-fn Tuner.on(take rungs: Ladder, first_round_steps: RoundLength) -> Tuner {
+fn Tuner.on(
+  take rungs: Ladder,
+  first_round_steps: RoundLength,
+  longest_round_steps: RoundLength?,
+) -> Tuner {
   Tuner {
     placement: Placement.new(rungs.size()),
     trips: Trips.new(rungs.size()),
-    tally: Tally.new(rungs.size() - 1, first_round_steps),
+    tally: Tally.new(rungs.size() - 1, first_round_steps, longest_round_steps),
     ladder: rungs,
   }
 }
@@ -459,7 +467,7 @@ pub proof fn measurements_decide_no_swap(a: Tuner, b: Tuner, energies: [F64], dr
 
 // The claims above are written in terms of these definitions.
 
-spec fn Tuner.is_new(self, first_round_steps: Int) -> Bool {
+spec fn Tuner.is_new(self, first_round_steps: Int, longest_round_steps: RoundLength?) -> Bool {
   not @is_frozen
     and @steps == 0
     and @rounds_finished() == 0
@@ -470,7 +478,8 @@ spec fn Tuner.is_new(self, first_round_steps: Int) -> Bool {
     and @trips_before_round() == 0
     and @tally.rejections.all(total => total == 0.0)
     and identical(@tally.top_rises, Rises.new())
-    and @round_end() == first_round_steps
+    and @tally.longest == longest_round_steps
+    and @round_end() == rounds.held_to(longest_round_steps, first_round_steps)
     and every copy_id in 0..@copies() { @rung_of(copy_id) == copy_id }
 }
 
@@ -492,7 +501,8 @@ spec fn Tuner.is_in_same_round(self, before: Tuner) -> Bool {
     and @trips_before_round() == before.trips_before_round()
 }
 
-// The round that was under way is now the last one, and one that's twice as long has just begun.
+// The round that was under way is now the last one, and one that's twice as long has just begun,
+// or the longest if that's shorter.
 spec fn Tuner.is_in_next_round(self, before: Tuner) -> Bool {
   round = @last_round else return false
   @rounds_finished() == before.rounds_finished() + 1
@@ -500,7 +510,7 @@ spec fn Tuner.is_in_next_round(self, before: Tuner) -> Bool {
     and round.steps == @steps - before.round_start()
     and round.round_trips == @round_trips() - before.trips_before_round()
     and @round_start() == @steps
-    and @round_end() == @steps + 2 * round.steps
+    and @round_end() == @steps + rounds.held_to(before.tally.longest, 2 * round.steps)
     and @trips_before_round() == @round_trips()
 }
 
