@@ -84,12 +84,27 @@ fn Model.round_trips(self) -> Int {
   List.filled_by(@visits.size, id => @round_trips_of(id)).sum() + @retired_trips
 }
 
+// The steps in a round, if this many have finished before it, and the first was to have 2.
+fn round_length(rounds_finished: Int, longest: Longest?) -> Int {
+  var length = min(2, longest else 2)
+  for _ in 0..rounds_finished { length = min(2 * length, longest else Int.max_value()) }
+  length
+}
+
+type Longest = Int where 1 <= it <= 40
 type Copies = Int where 2 <= it <= 7
 type StepNumber = Int where 0 <= it <= 150
 
-test "the tuner agrees with a plain model" (copies: Copies, freeze_at: StepNumber, seed: u32) {
-  var tuner = Tuner.new(0.5, 20.0, copies, first_round_steps: 2)
+test "the tuner agrees with a plain model" (
+  copies: Copies,
+  freeze_at: StepNumber,
+  limit: Longest,
+  seed: u32,
+) {
+  longest: Longest? = each(none, limit)
+  var tuner = Tuner.new(0.5, 20.0, copies, first_round_steps: 2, longest_round_steps: longest)
   var model = Model.new(copies), rng = random.new(seed)
+  var round_start = 0, rounds_finished = 0
   for step in 1..=126 {
     if step == freeze_at { tuner.freeze() }
     before = tuner
@@ -101,14 +116,18 @@ test "the tuner agrees with a plain model" (copies: Copies, freeze_at: StepNumbe
       expect tuner.round_trips_of(id) == model.round_trips_of(id)
     }
 
-    ends_round = step is 2 | 6 | 14 | 30 | 62 | 126
+    ends_round = step == round_start + round_length(rounds_finished, longest)
+    if longest is none { expect ends_round == (step is 2 | 6 | 14 | 30 | 62 | 126) }
     expect (tuner.last_round != before.last_round) == ends_round
     if tuner.is_frozen or not ends_round { expect tuner.temperatures() == before.temperatures() }
     if ends_round and tuner.last_round is some(round) {
-      recent = model.rejections[step / 2 - 1..]
+      recent = model.rejections[round_start..]
       for gap, rate in round.rejection_rates {
         expect rate.is_near(recent.sum(rates => rates[gap]) / F64(recent.size), 1e-9)
       }
+
+      round_start = step
+      rounds_finished += 1
     }
   }
 }
@@ -117,9 +136,11 @@ type ManyCopies = Int where 2 <= it <= 14
 
 test "the tuner agrees with the model as the number of copies changes" (
   copies: ManyCopies,
+  limit: Longest,
   seed: u32,
 ) {
-  var tuner = Tuner.new(0.5, 20.0, copies, first_round_steps: 2)
+  longest: Longest? = each(none, limit)
+  var tuner = Tuner.new(0.5, 20.0, copies, first_round_steps: 2, longest_round_steps: longest)
   var model = Model.new(copies), rng = random.new(seed)
 
   // The steps and the trips that there had been when the round under way began.
@@ -149,7 +170,7 @@ test "the tuner agrees with the model as the number of copies changes" (
     }
 
     recent = model.rejections[round_start..]
-    if recent.size < 2 << rounds_finished {
+    if recent.size < round_length(rounds_finished, longest) {
       expect tuner.last_round == before.last_round and tuner.temperatures() == before.temperatures()
       continue
     }
@@ -165,6 +186,24 @@ test "the tuner agrees with the model as the number of copies changes" (
     round_start = step
     trips_before_round = model.round_trips()
   }
+}
+
+test "a longest round changes nothing until a round is cut short" (
+  copies: Copies,
+  longest: Longest,
+  seed: u32,
+) {
+  var held = Tuner.new(0.5, 20.0, copies, first_round_steps: 2, longest_round_steps: longest)
+  var free = Tuner.new(0.5, 20.0, copies, first_round_steps: 2), rng = random.new(seed)
+  while held.rounds_finished() == free.rounds_finished() {
+    expect held.temperatures() == free.temperatures() and held.last_round == free.last_round
+    energies = List.filled_by(copies, _ => F64(rng.below(5)))
+    draws = List.filled_by(copies / 2, _ => rng.float())
+    expect held.step(energies, draws) == free.step(energies, draws)
+    expect held.round_trips() == free.round_trips()
+  }
+
+  expect held.last_round?.steps == longest and round_length(free.rounds_finished(), none) > longest
 }
 
 type Action = report([F64; 5]) | freeze
