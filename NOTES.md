@@ -33,7 +33,7 @@
 - The round that has just ended decides how much each gap rejects, and so which gap each new rung goes in. Earlier rounds only say where in a gap its rejections lie, and a newer one overrules an older one. That goes for `temperatures_for` too, frozen or not.
 - Earlier rounds are used only if, at one of their rungs, they put the rejections more than 0.25 of a rate away from where the latest round alone would. Then the rules below apply to the parts that their rungs cut the gaps into.
 - Two rounds contradict each other if a gap in one rejected over 0.25 more than all the gaps that it overlaps in the other. The older one is then forgotten for good, along with every round before it.
-- If a round that was cut short would remember over 32 earlier ones, it forgets one of them for good. It keeps the latest 16, and of the others forgets the one whose highest and lowest rates were closest, or the oldest of those that tie.
+- If a round that was cut short would remember over 32 earlier ones, it forgets one of them for good. That's the oldest one that ran on the same ladder as the next. If there's none, it keeps the latest 16, and of the others forgets the one whose highest and lowest rates were closest, or the oldest of those that tie.
 - A new tuner remembers nothing, even if it starts from a round's suggestion.
 - New rungs are interpolated in the logarithm of the temperature. Next to an infinite temperature, that holds up to the scale of the energies, and from there on they're interpolated in its inverse. The starting ladder has no scale, so it's all in the inverse.
 - That scale is a typical amount by which the hottest copy's energy was above its neighbor's, in the swaps that the round would have rejected. It's measured on a frozen ladder too. An amount of 10^300 or more counts as a forbidden state, and is left out.

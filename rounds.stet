@@ -21,7 +21,8 @@ pub type Round {
   ladder: Ladder,
   // The scale of the energies that the top gap rejected, or zero if it wasn't measured.
   internal readonly top_scale: F64,
-  // What the rounds before it measured, oldest first, as far back as it agrees with them.
+  // What the rounds before it measured, oldest first, as far back as it agrees with them. Once
+  // rounds are cut short, some of those are left out.
   internal readonly earlier: List<Survey>,
 }
   claim @rejection_rates.size == @ladder.size() - 1
@@ -78,7 +79,11 @@ internal fn Round.after(self, previous: Round) -> Round {
   claim identical(result, Round { ..self, earlier: result.earlier })
   claim result.remembers_only(previous)
 
-  Round { ..self, earlier: @survey().agreeing(previous.earlier + [previous.survey()]) }
+  var earlier = copy @survey().agreeing(previous.earlier + [previous.survey()])
+
+  // Rounds that double are always few, but those that are cut short pile up with the steps.
+  if @steps < 2 * previous.steps { earlier = surveys.thinned(earlier) }
+  Round { ..self, earlier }
 }
 
 // Whatever this round remembers is exactly what the previous one measured, after the latest few

@@ -18,6 +18,13 @@ const doubt = 0.003
 // left.
 const turns = 3
 
+// Up to this many surveys are never thinned. Half as many lose a very narrow band now and then, and
+// a respacing's time goes with the square of their number.
+const enough_surveys = 32
+
+// The latest surveys are kept however even they are, since their rungs are near those in use.
+const recent_surveys = 16
+
 // A ladder, and the share of swaps that each of its gaps rejects. `top_scale` is as in
 // `Ladder.respaced`.
 pub data Survey { ladder: Ladder, rates: List<F64>, top_scale: F64 }
@@ -30,6 +37,33 @@ pub fn Survey.agreeing(self, earlier: [Survey]) -> [Survey] {
 
   stale = earlier.find_last_where(other => other.exceeds(self) or @exceeds(other))
   if stale is some(at) { earlier[at + 1..] } else { earlier }
+}
+
+// Forgets one of these surveys if there are more than enough. They're listed oldest first.
+pub fn thinned(take surveys: List<Survey>) -> List<Survey> {
+  if surveys.size > enough_surveys { surveys.remove(least_telling(surveys)) }
+  surveys
+}
+
+// Returns the position of the survey that would be missed least. That's seldom the oldest: it's the
+// uneven ones from early on that pin a narrow band down, and without them its gap would open again.
+fn least_telling(surveys: [Survey]) -> Int {
+  require surveys.size > recent_surveys
+
+  // A survey is overruled entirely if the next has the same ladder, as it does once that's frozen.
+  for at in 0..surveys.size - 1 {
+    if surveys[at].ladder == surveys[at + 1].ladder { return at }
+  }
+
+  older = surveys[..surveys.size - recent_surveys]
+  older.find_min_by(survey => survey.unevenness()) else panic("there's an older survey")
+}
+
+// How much more the worst gap rejected than the best.
+fn Survey.unevenness(self) -> F64 {
+  var lowest = @rates[0], highest = @rates[0]
+  for rate in @rates { (lowest, highest) = (min(lowest, rate), max(highest, rate)) }
+  highest - lowest
 }
 
 // Whether some gap rejected more than all of the other survey's gaps that overlap it.

@@ -190,6 +190,23 @@ test "a band that has moved is found again, even just past where earlier rounds 
   expect (tuner.temperatures()[1] / moved).is_near(1.0, 0.03)
 }
 
+test "what's remembered stops growing once rounds are held to the longest, frozen or not" {
+  var tuner = Tuner.new(1.0, 64.0, 3, first_round_steps: 1, longest_round_steps: each(1, 3, 4))
+  if each(false, true) { tuner.freeze() }
+  for finished in 0..100 {
+    tuner.run_with_rung_energies(tuner.tally.length, [0.0, 1.0, 8.0])
+    expect tuner.finished_round().earlier.size == min(finished, 32)
+  }
+}
+
+test "a frozen tuner still suggests rungs at a band that it found hundreds of rounds ago" {
+  var tuner = Tuner.new(1.0, 64.0, 3, longest_round_steps: 1)
+  for _ in 0..8 { tuner.run_round_with_wall(10.0) }
+  tuner.freeze()
+  for _ in 0..300 { tuner.run_round_with_wall(10.0) }
+  expect tuner.finished_round().temperatures_for(9)[1..8].all(each => each.is_near(10.0, 0.3))
+}
+
 test "even the rarest rejections move the ladder" {
   var tuner = Tuner.from_temperatures([1.0, 4.0, 64.0])
   tuner.run_with_rung_energies(16, [0.0, 0.0, each(1e-3, 1e-8, 1e-14)])

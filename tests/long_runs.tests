@@ -2,7 +2,7 @@
 
 import random
 import tempering { Tuner }
-import ./landscapes { Landscape }
+import ./landscapes { Landscape, unevenness }
 
 test "rounds of at most 256 steps even out a badly guessed ladder" {
   guess = [1.0, 1.1, 1.2, 1.3, 1.4, 1.5, 1.6, 100.0]
@@ -27,4 +27,24 @@ test "rounds of at most 512 steps close the gap at a huge penalty" {
   })
 
   expect good_runs >= 19
+}
+
+test "the gap at a huge penalty stays closed long after the rounds that closed it" {
+  set_time_limit(120s)
+
+  var tuner = Tuner.new(0.1, 1e11, 8, longest_round_steps: 512), rng = random.new(each(0..4))
+  penalty_search = Landscape.constrained(1e9)
+  _ = penalty_search.run(edit tuner, 20, edit rng)
+  for _ in 0..130 {
+    expect penalty_search.run(edit tuner, 1, edit rng).rejection_rates.all(rate => rate <= 0.75)
+  }
+}
+
+test "after many rounds, the ladder still evens out once a penalty has moved or gone" {
+  set_time_limit(120s)
+
+  var tuner = Tuner.new(0.1, 1e11, 16, longest_round_steps: 256), rng = random.new(each(0..4))
+  _ = Landscape.constrained(1e9).run(edit tuner, 60, edit rng)
+  changed = each(Landscape.constrained(1e6), Landscape.switches(20))
+  expect unevenness(changed.run(edit tuner, 10, edit rng)) <= 0.25
 }
