@@ -108,3 +108,23 @@ test "a round that's held to the longest suggests a ladder, and moves to it unle
   expect last_round(tuner).temperatures_for(3) == [1.0, 16.0, 64.0]
   expect tuner.temperatures() == [1.0, if tuner.is_frozen { 4.0 } else { 16.0 }, 64.0]
 }
+
+test "a ladder that ran out of room under a stuck copy spreads out once that's freed" {
+  // The upper rungs crowd against a finite end, or climb past the largest float.
+  var tuner = Tuner.new(1.0, each(100.0, F64.infinity()), 8, longest_round_steps: 1)
+  for _ in 0..2000 {
+    var energies = [0.0; 8]
+    energies[7] = F64.infinity()
+    _ = tuner.step(energies, [0.5; 4])
+  }
+
+  expect last_round(tuner).temperatures_for(8) fails :too_crowded
+
+  // Now each gap rejects by how much of the range from 1 to 10 it covers.
+  for _ in 0..20 {
+    energies = List.filled_by(8, id => min(tuner.temperature_of(id), 10.0))
+    _ = tuner.step(energies, [0.5; 4])
+  }
+
+  expect last_round(tuner).rejection_rates.all(rate => rate < 0.25)
+}
