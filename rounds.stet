@@ -77,7 +77,7 @@ internal fn Round.after(self, previous: Round) -> Round {
   proved require previous.number < @number
 
   claim identical(result, Round { ..self, earlier: result.earlier })
-  claim result.remembers_only(previous)
+  claim result.remembers_only(previous) and result.remembers_few_more_than(previous)
 
   var earlier = copy @survey().agreeing(previous.earlier + [previous.survey()])
 
@@ -87,15 +87,29 @@ internal fn Round.after(self, previous: Round) -> Round {
 }
 
 // Whatever this round remembers is exactly what the previous one measured, after the latest few
-// that it remembered in turn.
+// that it remembered in turn. If it was cut short and remembers 32 or more, one may be left out.
 internal spec fn Round.remembers_only(self, previous: Round) -> Bool {
   newest = @earlier.last() else return true
-  inherited = @earlier.size - 1
+  inherited = @earlier[..@earlier.size - 1]
+  may_skip = @steps < 2 * previous.steps and @earlier.size >= 32
   identical(newest.ladder, previous.ladder)
     and identical(newest.rates, previous.rejection_rates)
     and identical(newest.top_scale, previous.top_scale)
-    and inherited <= previous.earlier.size
-    and identical(@earlier[..inherited], previous.earlier[previous.earlier.size - inherited..])
+    and (are_latest(inherited, previous.earlier)
+      or (may_skip and are_latest_but_one(inherited, previous.earlier)))
+}
+
+spec fn are_latest(kept: [Survey], known: [Survey]) -> Bool {
+  kept.size <= known.size and identical(kept, known[known.size - kept.size..])
+}
+
+spec fn are_latest_but_one(kept: [Survey], known: [Survey]) -> Bool {
+  kept.size < known.size and surveys.lacks_one(kept, known[known.size - kept.size - 1..])
+}
+
+// Past 32, what's remembered only grows when the rounds double.
+internal spec fn Round.remembers_few_more_than(self, previous: Round) -> Bool {
+  @steps >= 2 * previous.steps or @earlier.size <= max(previous.earlier.size, 32)
 }
 
 // Advice comes from what one round measured, and suggestions from that and what it remembers.
@@ -120,6 +134,7 @@ pub type Tally {
   pub readonly rejections: List<F64>,
   pub readonly top_rises: Rises = Rises.new(),
 }
+  claim if @longest is some(limit) { @length <= limit }
   claim every total in @rejections { is_possible_total(total, @steps) }
 
 // Starts a round of the wanted length, or of the longest if that's shorter.

@@ -41,14 +41,29 @@ pub fn Survey.agreeing(self, earlier: [Survey]) -> [Survey] {
 
 // Forgets one of these surveys if there are more than enough. They're listed oldest first.
 pub fn thinned(take surveys: List<Survey>) -> List<Survey> {
+  claim if (old surveys).size <= 32 {
+    identical(result, old surveys)
+  } else {
+    lacks_one(result, old surveys) and identical(result.last(), (old surveys).last())
+  }
+
   if surveys.size > enough_surveys { surveys.remove(least_telling(surveys)) }
   surveys
+}
+
+// All but one of the surveys are kept, unchanged and in their order.
+pub spec fn lacks_one(kept: [Survey], all: [Survey]) -> Bool {
+  kept.size == all.size - 1 and any at in 0..all.size {
+    identical(kept[..at], all[..at]) and identical(kept[at..], all[at + 1..])
+  }
 }
 
 // Returns the position of the survey that would be missed least. That's seldom the oldest: it's the
 // uneven ones from early on that pin a narrow band down, and without them its gap would open again.
 fn least_telling(surveys: [Survey]) -> Int {
   require surveys.size > recent_surveys
+
+  claim 0 <= result < surveys.size - 1
 
   // A survey is overruled entirely if the next has the same ladder, as it does once that's frozen.
   for at in 0..surveys.size - 1 {

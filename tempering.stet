@@ -78,6 +78,10 @@ pub type Tuner {
   // A round never runs over.
   claim @tally.steps < @tally.length
 
+  // No round has more steps than the longest, which stays as the user set it.
+  claim if @tally.longest is some(longest) and @last_round is some(round) { round.steps <= longest }
+  claim every pub method { @tally.longest == old @tally.longest }
+
   // The two ends never move.
   claim every pub method {
     @temperatures()[0] == (old self).temperatures()[0]
@@ -270,11 +274,12 @@ pub fn Tuner.step(edit self, energies: [F64], draws: [F64]) -> List<Swap> fails 
     }
   }
 
-  // A round remembers only ladders that were run, with what was measured on them.
+  // A round remembers only ladders that were run, with what was measured on them, and those
+  // don't pile up with the steps.
   claim if succeeds and ends_round {
     @last_round is some(round)
       and if old @last_round is some(previous) {
-        round.remembers_only(previous)
+        round.remembers_only(previous) and round.remembers_few_more_than(previous)
       } else {
         round.earlier.is_empty()
       }
