@@ -2,6 +2,7 @@
 // move the rungs quickly, and the later ones place them precisely. The user may set a longest
 // round, at which they stop growing.
 
+import hint
 import ./advice { Advice }
 import ./ladder { Ladder, LadderError }
 import ./rises { Rises }
@@ -181,7 +182,9 @@ pub fn Tally.restart(edit self, gaps: Size) {
 
 // If the round is over, returns what it measured and starts the next. No total is carried over,
 // since the old ones describe rungs that are about to move.
-pub fn Tally.finish_if_due(edit self, measured: Ladder) -> Round? {
+//
+// Every step asks. Without `inline` and the hint, a step of two copies is about 6% slower.
+pub inline fn Tally.finish_if_due(edit self, measured: Ladder) -> Round? {
   require measured.size() == @gaps() + 1
 
   claim @gaps() == (old self).gaps() and @longest == old @longest
@@ -212,6 +215,8 @@ pub fn Tally.finish_if_due(edit self, measured: Ladder) -> Round? {
   }
 
   if @steps < @length { return none }
+
+  hint.cold_path()
   @rounds_finished += 1
   round = Round {
     number: @rounds_finished,
