@@ -54,7 +54,7 @@ Copies and rungs are numbered from 0, and rung 0 is the coldest. Lower energies 
 | `resize(copies)` | [Changes the number of copies](#changing-the-number-of-copies), and returns where each one's state comes from. |
 | `freeze()` | Stops respacing and resizing for good. Swaps and measuring carry on. |
 
-The first round has 16 steps, or the `first_round_steps` that you pass to either constructor, and each later one is twice as long. The ladder is respaced as each ends, by that round's rates and by where earlier rounds found the rejections. It's tuned once a round's `rejection_rates` are about equal, which typically takes 6 to 10 rounds. That goes for an infinite hottest temperature too, since the tuner finds the scale of your energies from your reports. A slow search can take a few rounds more, since its rates only settle once its copies have caught up with their temperatures, and so can [a huge penalty or a sharp phase change](#a-narrow-band-of-rejections). An end may be many powers of ten colder or hotter than it needs to be, such as 1e-9 for "about zero". The ladder moves after a round is measured, so look at the rates once more after you freeze.
+The first round has 16 steps, or the `first_round_steps` that you pass to either constructor, and each later one is twice as long, unless you [set a longest round](#setting-a-longest-round). The ladder is respaced as each ends, by that round's rates and by where earlier rounds found the rejections. It's tuned once a round's `rejection_rates` are about equal, which typically takes 6 to 10 rounds. That goes for an infinite hottest temperature too, since the tuner finds the scale of your energies from your reports. A slow search can take a few rounds more, since its rates only settle once its copies have caught up with their temperatures, and so can [a huge penalty or a sharp phase change](#a-narrow-band-of-rejections). An end may be many powers of ten colder or hotter than it needs to be, such as 1e-9 for "about zero". The ladder moves after a round is measured, so look at the rates once more after you freeze.
 
 | On a `Round` | What it gives |
 |-|-|
@@ -63,9 +63,22 @@ The first round has 16 steps, or the `first_round_steps` that you pass to either
 | `advice()` | `:about(n)` copies, at which each gap would reject half of its swaps. That gives close to the most round trips for each copy. It's `:at_least(n)` if some gap was too wide to measure: tune for longer, or if the rates are already even, run `n` copies and ask again. Neither helps with [a top gap that can't be closed](#a-top-gap-that-cant-be-closed). |
 | `temperatures_for(copies)` | A tuned ladder of any size, which is the one that `resize` moves to, or tuning does for the round's own number of copies. You can also pass it to `Tuner.from_temperatures`. A round that you keep always gives the same answer. |
 
-A step's time is linear in the copies, at 10 to 20 ns each, measured with 32 copies up to a million. The step that ends a round takes about 200 ns more for each copy in each round so far, and the tuner keeps two numbers for each of those. A `resize` takes about as long as that step, plus some 200 ns for each copy that you ask for. The method is that of Syed, Bouchard-Côté, Deligiannidis and Doucet, "Non-reversible parallel tempering" (2022), apart from the use of earlier rounds.
+A step's time is linear in the copies, at 10 to 20 ns each, measured with 32 copies up to a million. The step that ends a round takes about 200 ns more for each copy in each round that's remembered, and the tuner keeps two numbers for each of those. A `resize` takes about as long as that step, plus some 200 ns for each copy that you ask for. The method is that of Syed, Bouchard-Côté, Deligiannidis and Doucet, "Non-reversible parallel tempering" (2022), apart from the use of earlier rounds.
 
 demo/main.stet searches for a short tour of 25 towns, and prints how a badly guessed ladder evens out. Build it with `stet build demo/main.stet -o tmp/demo`, and run `tmp/demo`.
+
+## Setting a longest round
+Rounds that go on doubling leave `last_round` staler the longer you run. For a fresh one every so many steps, pass `longest_round_steps` to either constructor:
+
+```stet
+var tuner = Tuner.new(coldest: 0.1, hottest: 50.0, copies: 5, longest_round_steps: 4096)
+```
+
+Any round that would be longer, even the first, has that many steps instead. That holds whether or not the tuning is frozen, and after a `resize`. Such a round has its own number, rates, round trips, advice and suggestions, and its end respaces the ladder unless that's frozen. Until a round is first cut short, every answer is as it would have been without the setting.
+
+**Shorter rounds give noisier rates, and so a noisier ladder.** Each round's rates come from that round alone, so once rounds stop growing, tuning for longer makes the ladder no more precise. With 8 copies and independent energies, the highest and lowest rates of a tuned ladder were about 0.16 apart in rounds of 64 steps, 0.06 in rounds of 512 and 0.03 in rounds of 2,048. A slow search needs longer rounds than that. A few thousand steps is a good start.
+
+You can run for as long as you like, since the tuner's memory and the time of a round's end stop growing. Once rounds are cut short, it keeps to 32 earlier ones, and chooses them so as to keep track of [a narrow band](#a-narrow-band-of-rejections). A round's end then takes up to about 15 µs for each copy, as long as a thousand steps do, or about 1 µs once the tuning is frozen.
 
 ## Changing the number of copies
 Between any two steps, `resize(n)` goes to `n` copies, on the ladder that the last finished round suggests. The tuner keeps its round trips and all that tuning has learned. It never acts on its advice unless you ask. This program starts with 4 copies of a search in 30 dimensions, follows the advice for eight rounds, and then freezes:
@@ -142,7 +155,7 @@ A forbidden state never moves down to take the place of an allowed one. So if ni
 
 Tuning for longer won't help, and nor will more copies, though the advice stays `:at_least` if that rate is over 75%. The other gaps are still tuned, and the allowed states still make round trips, so freeze once the other rates have settled. For more trips, keep the hottest copy out of forbidden states, as your search does at a finite temperature.
 
-Under a finite hottest temperature, a copy that's stuck in a forbidden state rises to the top and stays there. The top gap then rejects everything, there are no round trips, and the rungs below it crowd upward. If they run out of room, the ladder stops moving, and `temperatures_for` and `resize` fail with `:too_crowded`, even for the number that you run. Tuning recovers once you put that copy in an allowed state.
+Under a finite hottest temperature, a copy that's stuck in a forbidden state rises to the top and stays there. The top gap then rejects everything, there are no round trips, and the rungs below it crowd upward. If they run out of room, the ladder stops moving, and `temperatures_for` and `resize` fail with `:too_crowded`, even for the number that you run. Tuning recovers once you put that copy in an allowed state. With a longest round, the rungs can run out of room under an infinite temperature too, since in a thousand rounds or so the second-hottest can climb to the largest float.
 
 ## A narrow band of rejections
 With a huge penalty or a sharp phase change, many rejections come from one narrow band of temperatures, and a gap that spans it rejects everything. No report shows where in that gap the band is, so the tuner closes in on it round by round, and a narrower band takes more rounds. Until then, round trips are few or none, and the advice is `:at_least`.
@@ -165,7 +178,7 @@ So with the advised copies, the limit in 12 rounds is a band of about 1 in 10,00
 
 With few copies, a late round is now and then uneven again, in one or two runs of a hundred, and the next ones mend it. So look at the rates once more after you freeze.
 
-You may change the search while it's tuning. Rounds that a later one contradicts are forgotten, and the ladder is usually even again in the third round after a penalty is dropped. A band that moves has to be found again, which usually takes a round or two more than it would from a fresh start, and sometimes several. Rounds are long by then, so a new tuner is quicker.
+You may change the search while it's tuning. Rounds that a later one contradicts are forgotten, and the ladder is usually even again in the third round after a penalty is dropped. A band that moves has to be found again, which usually takes a round or two more than it would from a fresh start, and sometimes several. Unless you set a longest round, rounds are long by then, so a new tuner is quicker.
 
 ## What's proved
 - The temperatures are always positive and strictly ordered. For a respacing or a `resize`, that holds because the new ladder is checked on every call, and the old one is kept if rounding made two rungs meet.
@@ -175,9 +188,9 @@ You may change the search while it's tuning. Rounds that a later one contradicts
 - Even and odd gaps take turns. On its turn, a gap swaps exactly when its random number is below its chance, or that chance is 1, as it always is for a hotter state whose energy is no higher. The chance for a worse state is only tested.
 - A new tuner isn't frozen, and only `freeze()` freezes it. Then it stays frozen, and no call changes the ladder.
 - Until then, every round's end moves the ladder to that round's `temperatures_for(copies())`, or leaves it if that fails. A `resize` to another number moves it to the last round's `temperatures_for` that number. The ladder changes at no other time, and only `resize` changes the number of copies or retires any trips. Where a suggestion puts the rungs, and that it only fails when they'd be too close, are only tested.
-- A round's advice depends only on its own ladder and what it measured. Its suggestions depend only on those and on what it remembers, which is the ladders and measurements of the rounds just before it, unchanged. It remembers at most one of those for each earlier round. How far back it remembers is only tested.
+- A round's advice depends only on its own ladder and what it measured. Its suggestions depend only on those and on what it remembers, which is the ladders and measurements of earlier rounds, unchanged and in order. Until a round is cut short, those are the rounds just before it. It remembers at most one of those for each earlier round, and one that's cut short remembers no more than 32, or than the round before it did. How far back it remembers, and which rounds it leaves out, are only tested.
 - What earlier rounds measured never decides a swap, except through the temperatures.
-- The first round has the steps that you asked for, and each later one has twice as many as the one before, frozen or not. A `resize` to another number starts the round under way again, with its full length and nothing measured. It leaves the last round and the count of steps as they are.
+- The first round has the steps that you asked for, and each later one has twice as many as the one before, or in either case the longest round if that's fewer. That holds frozen or not, and no round ever has more steps than the longest that you set. A `resize` to another number starts the round under way again, with its full length and nothing measured. It leaves the last round and the count of steps as they are.
 - A copy's count of round trips is how often it has gone from the hottest rung to the coldest and back. The total is the sum of those counts and the retired ones, and a round's count is of the trips that ended in it since it last started.
 - A gap's rejection rate is its mean chance of a rejection in that round alone, as floats add it up. It's always from 0 to 1, given that each chance is, which is checked at every step.
 - Below an infinite temperature, the scale of the energies comes from that round alone, with each rise weighted by its chance of being rejected, and forbidden states left out. The formula that turns those into one scale is only tested.
@@ -203,7 +216,9 @@ These are about calls that return, so they don't rule out the panics below.
 - A top gap that can't be closed shows the signs above, and states still make round trips.
 - The advice settles on the same count from too few copies or too many, and beats half or twice that count.
 - Tuning carries on well after a `resize`. Following the advice in 200 dimensions goes from 4 copies to an even ladder of about 49 in eight rounds. The gap at a huge penalty stays closed after shrinking from 24 copies to 10, for at least 19 seeds of 20.
+- A longest round changes no answer until a round is first cut short.
+- Rounds of at most 256 steps even out a badly guessed ladder by round 12, and rounds of at most 512 close the gap at a huge penalty, for at least 19 seeds of 20. With 8 copies, that gap is still closed in rounds 21 to 150. The ladder recovers from a copy that was stuck for 2,000 rounds.
 
 ## What's checked at run time
-- A copy or a rung that doesn't exist, or a first round of no steps, panics.
-- A step panics if a swap's chance isn't from 0 to 1, and `advice()` does if the rates add up to more than they could. A round's end or a suggestion panics if merging the rungs of several rounds leaves them out of order. Any of those would be a bug in this package.
+- A copy or a rung that doesn't exist, or a first or longest round of under 1 step, panics.
+- A step panics if a swap's chance isn't from 0 to 1, and `advice()` does if the rates add up to more than they could. A round's end or a suggestion panics if merging the rungs of several rounds leaves them out of order. So does a round's end that finds no earlier round to forget among more than 32. Any of those would be a bug in this package.
