@@ -2,7 +2,6 @@
 // move the rungs quickly, and the later ones place them precisely. The user may set a longest
 // round, at which they stop growing.
 
-import hint
 import ./advice { Advice }
 import ./ladder { Ladder, LadderError }
 import ./rises { Rises }
@@ -182,8 +181,6 @@ pub fn Tally.restart(edit self, gaps: Size) {
 
 // If the round is over, returns what it measured and starts the next. No total is carried over,
 // since the old ones describe rungs that are about to move.
-//
-// Every step asks. Without `inline` and the hint, a step of two copies is about 6% slower.
 pub inline fn Tally.finish_if_due(edit self, measured: Ladder) -> Round? {
   require measured.size() == @gaps() + 1
 
@@ -214,9 +211,14 @@ pub inline fn Tally.finish_if_due(edit self, measured: Ladder) -> Round? {
     }
   }
 
-  if @steps < @length { return none }
+  if @steps < @length { none } else { @finish(measured) }
+}
 
-  hint.cold_path()
+// Every step asks whether the round is over, so that test is inlined, and this is kept out of its
+// way. As one function, they make a step of two copies about 6% slower.
+fn Tally.finish(edit self, measured: Ladder) -> Round {
+  proved require measured.size() == @gaps() + 1 and @steps >= @length
+
   @rounds_finished += 1
   round = Round {
     number: @rounds_finished,
