@@ -76,7 +76,7 @@ var tuner = Tuner.new(coldest: 0.1, hottest: 50.0, copies: 5, longest_round_step
 
 Any round that would be longer, even the first, has that many steps instead. That holds whether or not the tuning is frozen, and after a `resize`. Such a round has its own number, rates, round trips, advice and suggestions, and its end respaces the ladder unless that's frozen. Until a round is first cut short, every answer is as it would have been without the setting.
 
-**Shorter rounds give noisier rates, and so a noisier ladder.** Each round's rates come from that round alone, so once rounds stop growing, tuning for longer makes the ladder no more precise. With 8 copies and independent energies, the highest and lowest rates of a tuned ladder were about 0.16 apart in rounds of 64 steps, 0.06 in rounds of 512 and 0.03 in rounds of 2,048. A slow search needs longer rounds than that. A few thousand steps is a good start.
+**Shorter rounds give noisier rates, and so a noisier ladder.** Each round's rates come from that round alone, so once rounds stop growing, tuning for longer makes the ladder no more precise. With 8 copies and independent energies, the highest and lowest rates of a tuned ladder were about 0.16 apart in rounds of 64 steps, 0.06 in rounds of 512 and 0.03 in rounds of 2,048. A slow search's energies aren't independent, so expect more noise from it. A few thousand steps is a good start.
 
 You can run for as long as you like, since the tuner's memory and the time of a round's end stop growing. Once rounds are cut short, it keeps to 32 earlier ones, and chooses them so as to keep track of [a narrow band](#a-narrow-band-of-rejections). A round's end then takes up to about 15 µs for each copy, as long as a thousand steps do, or about 1 µs once the tuning is frozen.
 
@@ -188,7 +188,7 @@ You may change the search while it's tuning. Rounds that a later one contradicts
 - Even and odd gaps take turns. On its turn, a gap swaps exactly when its random number is below its chance, or that chance is 1, as it always is for a hotter state whose energy is no higher. The chance for a worse state is only tested.
 - A new tuner isn't frozen, and only `freeze()` freezes it. Then it stays frozen, and no call changes the ladder.
 - Until then, every round's end moves the ladder to that round's `temperatures_for(copies())`, or leaves it if that fails. A `resize` to another number moves it to the last round's `temperatures_for` that number. The ladder changes at no other time, and only `resize` changes the number of copies or retires any trips. Where a suggestion puts the rungs, and that it only fails when they'd be too close, are only tested.
-- A round's advice depends only on its own ladder and what it measured. Its suggestions depend only on those and on what it remembers, which is the ladders and measurements of earlier rounds, unchanged and in order. Until a round is cut short, those are the rounds just before it. It remembers at most one of those for each earlier round, and one that's cut short remembers no more than 32, or than the round before it did. How far back it remembers, and which rounds it leaves out, are only tested.
+- A round's advice depends only on its own ladder and what it measured. Its suggestions depend only on those and on what it remembers, which is the ladders and measurements of earlier rounds, unchanged and in order. Until a round is cut short, those are the rounds just before it. It remembers at most one of those for each earlier round, and one that's cut short remembers no more than the round before it did, or 32 if that's more. How far back it remembers, and which rounds it leaves out, are only tested.
 - What earlier rounds measured never decides a swap, except through the temperatures.
 - The first round has the steps that you asked for, and each later one has twice as many as the one before, or in either case the longest round if that's fewer. That holds frozen or not, and no round ever has more steps than the longest that you set. A `resize` to another number starts the round under way again, with its full length and nothing measured. It leaves the last round and the count of steps as they are.
 - A copy's count of round trips is how often it has gone from the hottest rung to the coldest and back. The total is the sum of those counts and the retired ones, and a round's count is of the trips that ended in it since it last started.
