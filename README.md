@@ -181,26 +181,40 @@ With few copies, a late round is now and then uneven again, in one or two runs o
 You may change the search while it's tuning. Rounds that a later one contradicts are forgotten, and the ladder is usually even again in the third round after a penalty is dropped. A band that moves has to be found again, which usually takes a round or two more than it would from a fresh start, and sometimes several. Unless you set a longest round, rounds are long by then, so a new tuner is quicker.
 
 ## What's proved
-- The temperatures are always positive and strictly ordered. For a respacing or a `resize`, that holds because the new ladder is checked on every call, and the old one is kept if rounding made two rungs meet.
+These rules hold for every call that returns, so they don't rule out [the panics below](#whats-checked-at-run-time). They also leave out two things:
+- **It isn't proved that tuning improves the ladder, or moves it at all.** Where a suggestion puts the rungs, and when it fails with `:too_crowded`, are only tested. REVIEWS.md has cases in which it goes on failing for good.
+- **The formula for a swap's chance is only tested,** except that the chance is 1 if the hotter copy's energy is no higher. The rules on swaps and rates take that chance as given.
+
+**The ladder**
+- The temperatures are always positive and strictly ordered. Each new ladder is checked for that, and the old one is kept if it fails.
 - The coldest and hottest temperatures are the ones that you gave, and never move.
+- A new tuner isn't frozen, and only `freeze()` freezes it. Then it stays frozen, and no call changes the ladder.
+- Until then, each round's end moves the ladder to what that round's `temperatures_for` suggests, or leaves it alone if that fails. The only other thing that moves it is a `resize`.
+
+**Steps and swaps**
 - Every copy holds exactly one rung, and every rung has exactly one copy.
 - In a step, a copy joins at most one swap, with its neighbor. The swaps that are returned are exactly the moves that were made.
-- Even and odd gaps take turns. On its turn, a gap swaps exactly when its random number is below its chance, or that chance is 1, as it always is for a hotter state whose energy is no higher. The chance for a worse state is only tested.
-- A new tuner isn't frozen, and only `freeze()` freezes it. Then it stays frozen, and no call changes the ladder.
-- Until then, every round's end moves the ladder to that round's `temperatures_for(copies())`, or leaves it if that fails. A `resize` to another number moves it to the last round's `temperatures_for` that number. The ladder changes at no other time, and only `resize` changes the number of copies or retires any trips. Where a suggestion puts the rungs, and that it only fails when they'd be too close, are only tested.
-- A round's advice depends only on its own ladder and what it measured. Its suggestions depend only on those and on what it remembers, which is the ladders and measurements of earlier rounds, unchanged and in order. Until a round is cut short, those are the rounds just before it. It remembers at most one of those for each earlier round, and one that's cut short remembers no more than the round before it did, or 32 if that's more. How far back it remembers, and which rounds it leaves out, are only tested.
+- Even and odd gaps take turns. On its turn, a gap swaps exactly when its random number is below its chance, or that chance is 1.
 - What earlier rounds measured never decides a swap, except through the temperatures.
-- The first round has the steps that you asked for, and each later one has twice as many as the one before, or in either case the longest round if that's fewer. That holds frozen or not, and no round ever has more steps than the longest that you set. A `resize` to another number starts the round under way again, with its full length and nothing measured. It leaves the last round and the count of steps as they are.
-- A copy's count of round trips is how often it has gone from the hottest rung to the coldest and back. The total is the sum of those counts and the retired ones, and a round's count is of the trips that ended in it since it last started.
-- A gap's rejection rate is its mean chance of a rejection in that round alone, as floats add it up. It's always from 0 to 1, given that each chance is, which is checked at every step.
-- Below an infinite temperature, the scale of the energies comes from that round alone, with each rise weighted by its chance of being rejected, and forbidden states left out. The formula that turns those into one scale is only tested.
-- The advice is for at least 2 copies, and for fewer than twice as many as were run. It's `:at_least` exactly when some rate is over 75%. The count itself is only tested.
 - A report is refused exactly when it has the wrong number of energies or draws, a NaN, or a draw outside 0 to 1. A refused report changes nothing.
-- In a `resize`, no copy is continued twice, growing loses none, and those that continue keep their order on the ladder. The coldest and hottest copies stay on their ends. Each copy's rung, number and origin follow the rules in NOTES.md.
-- A `resize` never adds a round trip or loses one. A copy that continues keeps its count and its place in its trip, and a new one has neither.
-- A `resize` is refused exactly when the tuning is frozen, no round has finished, the number is under 2, or the last round's `temperatures_for` fails, and it names the first of those. A refusal changes nothing, and nor does asking for the number that's running.
 
-These are about calls that return, so they don't rule out the panics below.
+**Rounds and what they measure**
+- The first round has the steps that you asked for, and each later one has twice as many as the one before. Any round that would pass the longest that you set has that many steps instead. That holds frozen or not.
+- A gap's rejection rate is its mean chance of a rejection in that round alone, apart from rounding. It's always from 0 to 1, because every step checks that each chance is.
+- A copy's count of round trips is how often it has gone from the hottest rung to the coldest and back. The total is the sum of those counts and the retired ones. A round counts the trips that ended since it began, or since a `resize` restarted it.
+- If the hottest temperature is infinite, each round measures the scale of your energies afresh, and leaves forbidden states out. The formula for that scale is only tested.
+
+**Advice and suggestions**
+- A round's advice depends only on that round. It's for at least 2 copies, and for fewer than twice as many as were run. It's `:at_least` exactly when some rate is over 75%. The count itself is only tested.
+- A round's suggestions depend only on that round and on the earlier ones that it remembers. Those are remembered unchanged and in order, and none is skipped until rounds are held to the longest.
+- Once rounds are held to the longest, the number that are remembered doesn't grow past 32. Which ones are forgotten, and when, is only tested.
+
+**Changing the number of copies**
+- Only `resize` changes the number of copies, or retires any round trips.
+- A `resize` to another number moves the ladder to what the last round suggests for that number. The round under way starts again, with its full length and nothing measured. `last_round` and the count of steps stay as they are.
+- No copy is continued twice, growing loses none, and those that continue keep their order on the ladder. The coldest and hottest copies stay on their ends. Each copy's rung, number and origin follow the rules in NOTES.md.
+- No round trip is added or lost. A copy that continues keeps its count and its place in its trip, and a new one has neither.
+- A `resize` is refused exactly when the tuning is frozen, no round has finished, the number is under 2, or the last round can't suggest a ladder for it. The failure names the first of those that applies. A refusal changes nothing, and nor does asking for the number that's running.
 
 ## What's only tested
 - Swaps don't bias the search. That's checked by detailed balance, and by comparing each rung's samples with its exact distribution, in a slow search of a double well too.
