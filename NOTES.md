@@ -1,8 +1,5 @@
 # Notes
 
-## Open questions about the spec
-- May the tuner forget rounds that nothing contradicts? With a longest round, the rounds grow with the steps, so remembering them all would break rule 12, and each round's end would be slower than the last. The request for a longest round doesn't say. For now it does forget some, but only once rounds are cut short, by the rule below.
-
 ## Rules that must always hold
 1. My temperatures are always positive and strictly ordered.
 2. The coldest and hottest temperatures that I chose never move.
@@ -21,6 +18,7 @@
 15. Changing the number never adds a round trip or loses one. The total is always the copies' counts plus the retired ones.
 16. No round ever has more steps than the longest that I set.
 17. The first round has the steps that I asked for, and each later one has twice the steps of the one before, or in either case the longest if that's fewer. That holds frozen or not, and after the number of copies changes.
+18. While I'm tuning and a round has finished, asking for the number of copies that I run succeeds and changes nothing. Each copy continues itself.
 
 ## Other rules that a user would notice
 - An energy and a score are one thing, and lower is better.
@@ -46,4 +44,4 @@
 - In shrinking, new rung `k` goes to the copy on the old rung nearest `k(m-1)/(n-1)`, and the others retire. Those that stay are renumbered from 0, in the order of their old numbers. Of two rungs that are equally near, the colder is taken, as it is in growing.
 - A copy that continues keeps its round trips and its place in its trip. A new copy has neither. A retired copy's finished trips stay in the total.
 - A change in the number starts the round under way again, with the same number and its full length, and drops what it had measured. The count of steps and the even and odd turns carry on.
-- A request for a number of copies is refused for the first of these that applies: tuning is frozen, no round has finished, the number is under 2, or the suggested rungs would be too close to tell apart. All four apply even to the number that's already running. If that number isn't refused, nothing changes, and each copy continues itself.
+- A request for a number of copies is refused for the first of these that applies: tuning is frozen, no round has finished, the number is under 2, or the suggested rungs would be too close to tell apart. Only the first two apply to the number that's already running.

@@ -180,6 +180,8 @@ With few copies, a late round is now and then uneven again, in one or two runs o
 
 You may change the search while it's tuning. Rounds that a later one contradicts are forgotten, and the ladder is usually even again in the third round after a penalty is dropped. A band that moves has to be found again, which usually takes a round or two more than it would from a fresh start, and sometimes several. Unless you set a longest round, rounds are long by then, so a new tuner is quicker.
 
+The tuner doesn't keep up with a narrow band that drifts all the time, as it may if you raise a penalty gradually. When one moved by its own width each round, about half or more of the rounds had a gap that rejected over 75%. The gap closes again once the band stops.
+
 ## What's proved
 These rules hold for every call that returns, so they don't rule out [the panics below](#whats-checked-at-run-time). They also leave out two things:
 - **It isn't proved that tuning improves the ladder, or moves it at all.** Where a suggestion puts the rungs, and when it fails with `:too_crowded`, are only tested. REVIEWS.md has cases in which it goes on failing for good.
