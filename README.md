@@ -145,7 +145,7 @@ fn main() {
 - **Run one more round before you freeze.** The new ladder hasn't been measured yet, and the new copies have to warm up to their temperatures.
 - **It's cheapest to ask as a round ends.** The round under way starts again with its full length, and drops what it had measured. Trips that had ended in it count toward the total, but toward no round.
 
-It fails with the first of these that applies, and then changes nothing: `:frozen`, `:no_finished_round`, `:too_few_copies` for under 2, or `:too_crowded` if the rungs would be too close to tell apart. Otherwise, asking for the number that you already run changes nothing either, and each copy continues itself.
+It fails with the first of these that applies, and then changes nothing: `:frozen`, `:no_finished_round`, `:too_few_copies` for under 2, or `:too_crowded` if the rungs would be too close to tell apart. Asking for the number that you already run is never too crowded. It changes nothing, and each copy continues itself.
 
 ## A top gap that can't be closed
 A forbidden state never moves down to take the place of an allowed one. So if nine in ten of the states at an infinite hottest temperature are forbidden, the top gap rejects at least 90% of its swaps wherever the rungs are. You can recognize such a gap by comparing a few rounds:
@@ -155,7 +155,7 @@ A forbidden state never moves down to take the place of an allowed one. So if ni
 
 Tuning for longer won't help, and nor will more copies, though the advice stays `:at_least` if that rate is over 75%. The other gaps are still tuned, and the allowed states still make round trips, so freeze once the other rates have settled. For more trips, keep the hottest copy out of forbidden states, as your search does at a finite temperature.
 
-Under a finite hottest temperature, a copy that's stuck in a forbidden state rises to the top and stays there. The top gap then rejects everything, there are no round trips, and the rungs below it crowd upward. If they run out of room, the ladder stops moving, and `temperatures_for` and `resize` fail with `:too_crowded`, even for the number that you run. Tuning recovers once you put that copy in an allowed state. With a longest round, the rungs can run out of room under an infinite temperature too, since in a thousand rounds or so the second-hottest can climb to the largest float.
+Under a finite hottest temperature, a copy that's stuck in a forbidden state rises to the top and stays there. The top gap then rejects everything, there are no round trips, and the rungs below it crowd upward. If they run out of room, the ladder stops moving, and `temperatures_for` and `resize` fail with `:too_crowded`. Tuning recovers once you put that copy in an allowed state. With a longest round, the rungs can run out of room under an infinite temperature too, since in a thousand rounds or so the second-hottest can climb to the largest float.
 
 ## A narrow band of rejections
 With a huge penalty or a sharp phase change, many rejections come from one narrow band of temperatures, and a gap that spans it rejects everything. No report shows where in that gap the band is, so the tuner closes in on it round by round, and a narrower band takes more rounds. Until then, round trips are few or none, and the advice is `:at_least`.
@@ -216,7 +216,7 @@ These rules hold for every call that returns, so they don't rule out [the panics
 - A `resize` to another number moves the ladder to what the last round suggests for that number. The round under way starts again, with its full length and nothing measured. `last_round` and the count of steps stay as they are.
 - No copy is continued twice, growing loses none, and those that continue keep their order on the ladder. The coldest and hottest copies stay on their ends. Each copy's rung, number and origin follow the rules in NOTES.md.
 - No round trip is added or lost. A copy that continues keeps its count and its place in its trip, and a new one has neither.
-- A `resize` is refused exactly when the tuning is frozen, no round has finished, the number is under 2, or the last round can't suggest a ladder for it. The failure names the first of those that applies. A refusal changes nothing, and nor does asking for the number that's running.
+- A `resize` is refused exactly when the tuning is frozen, no round has finished, the number is under 2, or it isn't the number that's running and the last round can't suggest a ladder for it. The failure names the first of those that applies. A refusal changes nothing, and nor does asking for the number that's running.
 
 ## What's only tested
 - Swaps don't bias the search. That's checked by detailed balance, and by comparing each rung's samples with its exact distribution, in a slow search of a double well too.

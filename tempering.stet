@@ -342,7 +342,7 @@ pub fn Tuner.resize(edit self, copies: Int) -> List<Origin> fails ResizeError {
   } else if old @last_round is some(round) {
     if copies < 2 {
       fails :too_few_copies
-    } else if round.temperatures_for(copies) returns _ {
+    } else if copies == (old self).copies() or round.temperatures_for(copies) returns _ {
       succeeds
     } else {
       fails :too_crowded
@@ -395,16 +395,16 @@ pub fn Tuner.resize(edit self, copies: Int) -> List<Origin> fails ResizeError {
   if @is_frozen { fail :frozen }
   round = @last_round else fail :no_finished_round
   if copies < 2 { fail :too_few_copies }
-  suggested = round.respaced(copies) else fail :too_crowded
 
+  // Growing by none leaves each copy to continue itself.
   running = @copies()
-  origins = if copies < running { @placement.shrink(copies) } else { @placement.grow(copies) }
-  if copies != running {
-    @trips.hand_over(origins)
-    @tally.restart(gaps: copies - 1)
-    @ladder = suggested
-  }
+  if copies == running { return @placement.grow(copies) }
 
+  suggested = round.respaced(copies) else fail :too_crowded
+  origins = if copies < running { @placement.shrink(copies) } else { @placement.grow(copies) }
+  @trips.hand_over(origins)
+  @tally.restart(gaps: copies - 1)
+  @ladder = suggested
   origins
 }
 

@@ -166,10 +166,24 @@ test "a request for more copies than there are floats is refused at once" {
   expect_refusal(tuner, Int.max_value(), :too_crowded)
 }
 
-test "even the number that's running is refused if the last round has no room for it" {
+test "the number that's running is accepted even if the rejections are where there's no room" {
   var tuner = Tuner.from_temperatures([1.0, 1.0 + F64.epsilon(), 4.0], first_round_steps: 1)
   _ = tuner.step([0.0, F64.infinity(), 0.0], [0.5])
-  expect_refusal(tuner, 3, :too_crowded)
+  before = tuner
+  expect tuner.resize(3) == [continues(0), continues(1), continues(2)] and tuner == before
+}
+
+test "asking for the number that's running after every round changes nothing under a stuck copy" {
+  var asking = Tuner.new(1.0, 100.0, 8, longest_round_steps: 256)
+  var silent = copy asking
+  while asking.rounds_finished() < 200 {
+    energies = List.filled_by(7, id => asking.temperature_of(id)) + [F64.infinity()]
+    before = asking.rounds_finished()
+    expect asking.step(energies, [0.5; 4]) == silent.step(energies, [0.5; 4])
+    if asking.rounds_finished() > before {
+      expect asking.resize(8) == List.filled_by(8, id => continues(Size(id))) and asking == silent
+    }
+  }
 }
 
 test "a refusal says why" {
