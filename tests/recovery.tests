@@ -63,3 +63,18 @@ test "the ladder recovers from such a spell with no longest round too" {
   run_stuck(edit tuner, rounds: 9, first_stuck_copy: 1)
   expect is_good(run_freed(edit tuner, 8))
 }
+
+test "a copy that was stuck long ago doesn't stop me from adding copies" {
+  set_time_limit(120s)
+
+  var tuner = Tuner.new(1.0, 100.0, 8, longest_round_steps: 256)
+  run_stuck(edit tuner, rounds: 100, first_stuck_copy: 7)
+  _ = tuner.resize(3)
+  for rounds in [20, 9980] {
+    round = run_freed(edit tuner, rounds)
+    for copies in 2..=16 { expect round.temperatures_for(copies) succeeds }
+  }
+
+  _ = tuner.resize(8)
+  expect is_good(run_freed(edit tuner, 12))
+}
