@@ -27,6 +27,11 @@ pub spec fn is_ladder(temperatures: [F64]) -> Bool {
     }
 }
 
+// There are at least this many floats from one end to the other, and a list can be that long.
+pub spec fn Ladder.has_room_for(self, size: Int) -> Bool {
+  size <= Int(@hottest().bits()) - Int(@coldest().bits()) + 1 and size <= 1 << 56
+}
+
 pub fn Ladder.of(take temperatures: List<F64>) -> Ladder fails LadderError {
   claim succeeds == is_ladder(old temperatures)
   claim if succeeds { identical(result.temperatures, old temperatures) }
@@ -96,6 +101,7 @@ pub fn Ladder.with_rungs(self, extra: [F64]) -> Ladder {
 pub fn Ladder.respaced(self, rejection_rates: [F64], size: Int, top_scale: F64 = 0.0) -> Ladder? {
   require rejection_rates.size == @size() - 1 and size >= 2
 
+  claim (result is not none) == @has_room_for(size)
   claim if result is some(new) {
     new.size() == size and new.coldest() == @coldest() and new.hottest() == @hottest()
   }

@@ -49,6 +49,8 @@ pub fn Round.advice(self) -> Advice {
 // Returns temperatures for any number of copies between the same two ends, spaced by what this
 // round and those before it measured. It's the ladder that `Tuner.resize` moves to.
 pub fn Round.temperatures_for(self, copies: Int) -> List<F64> fails LadderError {
+  // Only the two ends limit the number. Nothing that was reported does.
+  claim succeeds == (copies >= 2 and @ladder.has_room_for(copies))
   claim if succeeds {
     ladder.is_ladder(result)
       and result.size == copies

@@ -96,6 +96,7 @@ fn Survey.exceeds(self, other: Survey) -> Bool {
 pub fn Survey.respaced(self, earlier: [Survey], size: Int) -> Ladder? {
   require size >= 2
 
+  claim (result is not none) == @ladder.has_room_for(size)
   claim if result is some(new) {
     new.size() == size and new.coldest() == @ladder.coldest() and new.hottest() == @ladder.hottest()
   }

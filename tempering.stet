@@ -339,10 +339,10 @@ fn Tuner.respace(edit self, round: Round) {
 pub fn Tuner.resize(edit self, copies: Int) -> List<Origin> fails ResizeError {
   claim if old @is_frozen {
     fails :frozen
-  } else if old @last_round is some(round) {
+  } else if old @last_round is not none {
     if copies < 2 {
       fails :too_few_copies
-    } else if copies == (old self).copies() or round.temperatures_for(copies) returns _ {
+    } else if copies == (old self).copies() or (old @ladder).has_room_for(copies) {
       succeeds
     } else {
       fails :too_crowded
@@ -529,13 +529,9 @@ spec fn Tuner.has_restarted_round(self, before: Tuner) -> Bool {
     and identical(@tally.top_rises, Rises.new())
 }
 
-// The ladder is the one that the round suggests, or the one that it ran on if it can't suggest any.
+// The round suggests a ladder for these copies, and that's the one in use.
 spec fn Tuner.has_followed(self, round: Round) -> Bool {
-  if round.temperatures_for(@copies()) returns suggested {
-    identical(@temperatures(), suggested)
-  } else {
-    identical(@temperatures(), round.temperatures())
-  }
+  round.temperatures_for(@copies()) returns suggested and identical(@temperatures(), suggested)
 }
 
 spec fn Tuner.is_valid_report(self, energies: [F64], draws: [F64]) -> Bool {

@@ -2,6 +2,7 @@
 // is 0.5, so a failure is never bad luck.
 
 import tempering { Round, Tuner }
+import ./landscapes { unevenness }
 
 const infinity = F64.infinity()
 
@@ -77,4 +78,100 @@ test "a copy that was stuck long ago doesn't stop me from adding copies" {
 
   _ = tuner.resize(8)
   expect is_good(run_freed(edit tuner, 12))
+}
+
+type Copies = Int where 3 <= it <= 8
+type Rounds = Int where 1 <= it <= 70
+type Level = Int where 1 <= it <= 99
+
+// The copies that are in trouble are those whose bits are set, or those above a temperature.
+type Trouble = stuck(copies: u8) | above(Level)
+
+table Penalty | energy: F64 {
+  forbidden   | infinity
+  huge        | 1e18
+  unbounded   | -infinity
+}
+
+// Some rounds of trouble, and the number of copies that's asked for after them.
+data Spell { trouble: Trouble, penalty: Penalty, rounds: Rounds, copies_after: Copies }
+
+type Spells = List<Spell> where 1 <= it.size <= 2
+
+fn Spell.energy(self, copy_id: Int, temperature: F64) -> F64 {
+  is_in_trouble = match @trouble {
+    :stuck(copies) => (Int(copies) >> copy_id) % 2 == 1
+    :above(level) => temperature > F64(level) + 0.5
+  }
+
+  if is_in_trouble { @penalty.energy } else { min(temperature, 100.0) }
+}
+
+// Runs a round in which a gap's chance of a swap is the ratio of its temperatures to the power of
+// `steepness`. Those above `busy_up_to` are all alike, but the top gap rejects `top_rate` or more.
+fn run_smooth(edit tuner: Tuner, steepness: F64, busy_up_to: F64, top_rate: F64 = 0.0) -> Round {
+  rungs = copy tuner.temperatures()
+  var energies: List<F64> = [0.0]
+  for gap in 0..rungs.size - 1 {
+    (cold, hot) = (rungs[gap], rungs[gap + 1])
+    var barrier = steepness * (min(hot, busy_up_to) / min(cold, busy_up_to)).ln()
+    if gap == rungs.size - 2 { barrier -= (1.0 - top_rate).ln() }
+    energies.push(energies[gap] + barrier * cold / (1.0 - cold / hot))
+  }
+
+  run(
+    edit tuner,
+    1,
+    (_, temperature) => energies[rungs.partition_point(rung => rung < temperature)],
+  )
+}
+
+// With too few copies, a narrow band that has gone can take over a hundred rounds to rule out.
+fn evens_out(edit tuner: Tuner, steepness: F64) -> Bool {
+  for _ in 0..300 {
+    if unevenness(run_smooth(edit tuner, steepness, busy_up_to: 100.0)) <= 0.2 { return true }
+  }
+
+  false
+}
+
+test "no spell stops a resize, or stops a healthy ladder from evening out" (
+  copies: Copies,
+  spells: Spells,
+  is_infinite: Bool,
+  is_steep: Bool,
+) {
+  set_time_limit(120s)
+
+  var tuner =
+    Tuner.new(1.0, if is_infinite { infinity } else { 100.0 }, copies, longest_round_steps: 4)
+  for spell in spells {
+    _ = run(edit tuner, spell.rounds, (id, temperature) => spell.energy(id, temperature))
+    expect tuner.resize(spell.copies_after) succeeds
+  }
+
+  expect evens_out(edit tuner, steepness: if is_steep { 1.0 } else { 0.1 })
+  expect tuner.resize(16) succeeds
+}
+
+type ManyCopies = Int where 5 <= it <= 12
+type TopPercent = Int where 80 <= it <= 100
+
+// The ladder starts so hot that its upper rungs soon reach the largest float.
+test "a top gap that can't be closed never stops the others from being tuned" (
+  copies: ManyCopies,
+  top_percent: TopPercent,
+) {
+  set_time_limit(120s)
+
+  top_rate = F64(top_percent) / 100.0
+  var tuner = Tuner.new(1e300, infinity, copies, longest_round_steps: 4)
+  for (rounds, busy_up_to) in [(60, 1e301), (20, 1e303)] {
+    for _ in 0..rounds { _ = run_smooth(edit tuner, 0.5, busy_up_to, top_rate) }
+  }
+
+  // The rungs share out the temperatures at which swaps are now rejected.
+  rates = run_smooth(edit tuner, 0.5, 1e303, top_rate).rejection_rates
+  expect rates[..copies - 2].all(rate => rate <= rates[0] + 0.1)
+  expect tuner.resize(copies + 4) succeeds
 }
