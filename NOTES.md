@@ -8,10 +8,10 @@
 5. Once I freeze the tuning, nothing ever changes the ladder.
 6. Swaps don't bias my search: on a frozen ladder, each rung still samples its own temperature.
 7. A report or a request that's refused changes nothing.
-8. Only I freeze the tuning. Until I do, every round's end moves the ladder to what that round suggests, unless the new rungs would be too close to tell apart.
+8. Only I freeze the tuning. Until I do, every round's end moves the ladder to what that round suggests.
 9. What earlier rounds measured never decides a swap, except through the temperatures. A round's rejection rates, round trips and advice come from that round alone.
 10. A suggestion depends only on the ladders that were run and what was measured on them. A round that I keep gives the same suggestions however far the tuner goes on.
-11. Old measurements give way to new ones, so none can spoil my ladder for good.
+11. Old measurements give way to new ones, so none can spoil my ladder for good. Once my search is healthy again, nothing that I reported earlier stops the ladder from evening out.
 12. What the tuner remembers grows with the rounds, and not with the steps. So once rounds are held to the longest, it soon stops growing at all.
 13. The number of copies changes only when I ask. That's also the only time that the ladder moves, apart from a round's end.
 14. When the number changes, no copy is continued twice, growing loses none, and those that continue keep their order on the ladder. The coldest and hottest copies stay on their ends.
@@ -19,6 +19,8 @@
 16. No round ever has more steps than the longest that I set.
 17. The first round has the steps that I asked for, and each later one has twice the steps of the one before, or in either case the longest if that's fewer. That holds frozen or not, and after the number of copies changes.
 18. While I'm tuning and a round has finished, asking for the number of copies that I run succeeds and changes nothing. Each copy continues itself.
+19. Nothing that I report ever stops me from changing the number of copies.
+20. A gap that can't be closed under an infinite temperature never stops the others from being tuned.
 
 ## Other rules that a user would notice
 - An energy and a score are one thing, and lower is better.
@@ -36,6 +38,7 @@
 - New rungs are interpolated in the logarithm of the temperature. Next to an infinite temperature, that holds up to the scale of the energies, and from there on they're interpolated in its inverse. The starting ladder has no scale, so it's all in the inverse.
 - That scale is a typical amount by which the hottest copy's energy was above its neighbor's, in the swaps that the round would have rejected. It's measured on a frozen ladder too. An amount of 10^300 or more counts as a forbidden state, and is left out.
 - Where a finite gap's neighbor rejects more densely than it does, its rejections are taken to lie next to that neighbor, at the neighbor's density, and the rest of the gap counts as empty. A gap with two neighbors gives half of its rejections to each. For this a rate `r` counts as `-ln(1 - r)`, so a gap that rejects everything is split evenly.
+- A new rung that wouldn't be above the one before goes on the next float up, and each leaves a float for every rung above it. `Tuner.new` refuses such a ladder instead.
 - Freezing in the middle of a round keeps the ladder that's in use. Rounds go on doubling afterward, so `last_round` changes less and less often, until they reach the longest round, if there is one.
 - A round that's held to the longest is a round like any other. Until one is first cut short, a longest round changes no answer.
 - The advice aims at the most round trips for each copy that's run, and not at the most at any cost. It's twice the sum of the rejection rates, rounded, plus one, and never under 2. It says `at_least` if any rate is over 75%.
@@ -44,4 +47,4 @@
 - In shrinking, new rung `k` goes to the copy on the old rung nearest `k(m-1)/(n-1)`, and the others retire. Those that stay are renumbered from 0, in the order of their old numbers. Of two rungs that are equally near, the colder is taken, as it is in growing.
 - A copy that continues keeps its round trips and its place in its trip. A new copy has neither. A retired copy's finished trips stay in the total.
 - A change in the number starts the round under way again, with the same number and its full length, and drops what it had measured. The count of steps and the even and odd turns carry on.
-- A request for a number of copies is refused for the first of these that applies: tuning is frozen, no round has finished, the number is under 2, or the suggested rungs would be too close to tell apart. Only the first two apply to the number that's already running.
+- A request for a number of copies is refused for the first of these that applies: tuning is frozen, no round has finished, the number is under 2, or there aren't that many floats from one end to the other. A number over 2^56, which no list can hold, counts as too crowded too. Only the first two apply to the number that's already running.

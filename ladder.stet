@@ -32,6 +32,21 @@ pub spec fn Ladder.has_room_for(self, size: Int) -> Bool {
   size <= Int(@hottest().bits()) - Int(@coldest().bits()) + 1 and size <= 1 << 56
 }
 
+// So tuning never runs out of room.
+pub proof fn has_room_for_own_rungs(ladder: Ladder) {
+  claim ladder.has_room_for(ladder.size())
+
+  each_rung_takes_a_float(ladder, ladder.size() - 1)
+}
+
+proof fn each_rung_takes_a_float(ladder: Ladder, rung: Size) {
+  require rung < ladder.size()
+
+  claim Int(ladder.temperatures[rung].bits()) - Int(ladder.coldest().bits()) >= rung
+
+  if rung > 0 { each_rung_takes_a_float(ladder, rung - 1) }
+}
+
 pub fn Ladder.of(take temperatures: List<F64>) -> Ladder fails LadderError {
   claim succeeds == is_ladder(old temperatures)
   claim if succeeds { identical(result.temperatures, old temperatures) }
@@ -55,7 +70,24 @@ pub fn Ladder.geometric(coldest: F64, hottest: F64, size: Int) -> Ladder fails L
   if coldest.is_nan() or coldest <= 0.0 { fail :not_positive(0) }
   if hottest.is_nan() or hottest <= 0.0 { fail :not_positive(size - 1) }
   if hottest <= coldest { fail :not_rising(size - 1) }
-  Ladder.of([coldest, hottest]).respaced([1.0], size) else fail :too_crowded
+
+  var temperatures: List<F64> = [coldest]
+  for rung in 1..size - 1 {
+    fraction = F64(rung) / F64(size - 1)
+    temperatures.push(
+      if hottest.is_finite() {
+        interpolate(coldest, hottest, fraction)
+      } else {
+        interpolate_to_infinity(coldest, scale: 0.0, fraction)
+      }
+    )
+
+    // Giving up early lets an absurd size be refused before it has used up the memory.
+    if temperatures[rung] <= temperatures[rung - 1] { fail :too_crowded }
+  }
+
+  temperatures.push(hottest)
+  Ladder.of(temperatures) catch _ { fail :too_crowded }
 }
 
 pub fn Ladder.size(self) -> Size { @temperatures.size }
@@ -94,7 +126,7 @@ pub fn Ladder.with_rungs(self, extra: [F64]) -> Ladder {
 // many swaps as every other. `rejection_rates` has the rate that each of this ladder's gaps had.
 // `top_scale` is the scale of the energies that the top gap rejected, or zero if that's unknown. It
 // only matters if the hottest rung is infinite.
-// Returns none if there's no room for that many floats where the rungs should go.
+// Returns none if there aren't that many floats from one end to the other.
 //
 // The rates of narrow gaps add up like distances, so this lays them end to end, cuts that line into
 // equal parts, and looks up the temperature at each cut.
@@ -106,25 +138,44 @@ pub fn Ladder.respaced(self, rejection_rates: [F64], size: Int, top_scale: F64 =
     new.size() == size and new.coldest() == @coldest() and new.hottest() == @hottest()
   }
 
+  (first, last) = (place_of(@coldest()), place_of(@hottest()))
+  if size > last - first + 1 or Size.of(size) is none { return none }
+
   distances = rung_distances(rejection_rates)
   total = distances[distances.size - 1]
-  var temperatures: List<F64> = [@coldest()]
+  var temperatures: List<F64> = [@coldest()], place = first
   for rung in 1..size - 1 {
+    invariant temperatures.size == rung and temperatures[0] == @coldest()
+    invariant first <= place <= last - (size - rung)
+    invariant temperatures[rung - 1] == at_place(place)
+    invariant every hot in 0..rung {
+      every cold in 0..hot { temperatures[cold] < temperatures[hot] }
+    }
+
     distance = total * F64(rung) / F64(size - 1)
 
     // This never finds a gap of no width, since that has no distance inside it.
     gap = distances[1..distances.size - 1].partition_point(start => start <= distance)
     fraction = (distance - distances[gap]) / (distances[gap + 1] - distances[gap])
-    temperatures.push(@temperature_in(gap, fraction, rejection_rates, top_scale))
+    wanted = @temperature_in(gap, fraction, rejection_rates, top_scale)
 
-    // Giving up early lets an absurd size be refused before it has used up the memory.
-    if temperatures[rung] <= temperatures[rung - 1] { return none }
+    // Rungs that would meet go on neighboring floats, and leave one for each rung that's to come.
+    // So a crowd in one place never keeps the other rungs from moving.
+    place = place_of(wanted).clamp(place + 1, last - (size - 1 - rung))
+    temperatures.push(at_place(place))
   }
 
   temperatures.push(@hottest())
+  Ladder { temperatures }
+}
 
-  // Rounding can make two rungs meet, so the order is checked and never assumed.
-  Ladder.of(temperatures) catch _ { return none }
+// The bits of the positive floats number them in order, from 1 for the least up to infinity.
+fn place_of(temperature: F64) -> Int { Int(temperature.abs().bits()) }
+
+fn at_place(place: Int) -> F64 {
+  require place >= 1
+
+  F64.from_bits(u64(place))
 }
 
 // Returns how far each rung is from the coldest, which is the sum of the rejection rates below it.

@@ -60,7 +60,27 @@ test "a geometric ladder refuses bad ends and sizes" {
 test "rungs that can't be told apart are refused" {
   expect Ladder.geometric(1.0, 1.0 + F64.epsilon(), 2) succeeds
   expect Ladder.geometric(1.0, 1.0 + F64.epsilon(), 3) fails :too_crowded
-  expect Ladder.of([1.0, 1.0 + F64.epsilon(), 2.0]).respaced([1.0, 0.0], 3) is none
+  expect Ladder.of([1.0, 1.0 + F64.epsilon()]).respaced([1.0], 3) is none
+}
+
+test "rungs that would meet go on neighboring floats, and the others go where they should" {
+  step = F64.epsilon()
+  cold = Ladder.of([1.0, 1.0 + step, 16.0]).must_respace([1.0, 0.0], 4)
+  expect cold.temperatures == [1.0, 1.0 + step, 1.0 + 2.0 * step, 16.0]
+
+  largest = F64.max_value()
+  hot = Ladder.of([1.0, 16.0, largest, F64.infinity()]).must_respace([1.0, 0.0, 2.0 / 3.0], 6)
+  expect hot.temperatures[1].is_near(F64(16).cbrt(), 1e-12)
+  expect hot.temperatures[3..] == [largest.nextafter(0.0), largest, F64.infinity()]
+}
+
+test "respacing can use every float between the ends, but a geometric ladder isn't squeezed in" {
+  floats = List.filled_by(5, at => 1.0 + F64(at) * F64.epsilon())
+  ladder = Ladder.of([floats[0], floats[2], floats[4]])
+  rates = each([1.0, 0.0], [0.0, 1.0], [0.0, 0.0])
+  expect ladder.must_respace(rates, 5).temperatures == floats
+  expect ladder.respaced(rates, 6) is none
+  expect Ladder.geometric(1e308, F64.infinity(), 5) fails :too_crowded
 }
 
 test "a gap overlaps those of another ladder that it's in, but not those that it only touches" {

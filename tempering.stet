@@ -329,8 +329,7 @@ fn Tuner.measure_top_gap(edit self, energies: [F64], chances: [F64]) {
 fn Tuner.respace(edit self, round: Round) {
   proved require round.ran_between_ends_of(@ladder)
 
-  // If the new rungs would be too close to tell apart, the old ones serve for another round.
-  @ladder = round.respaced(@copies()) else return
+  @ladder = round.respaced(@copies()) else panic("the rungs in use show that there's room")
 }
 
 // Changes the number of copies, and moves to the ladder that the last finished round suggests for

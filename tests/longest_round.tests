@@ -110,7 +110,7 @@ test "a round that's held to the longest suggests a ladder, and moves to it unle
 }
 
 test "a ladder that ran out of room under a stuck copy spreads out once that's freed" {
-  // The upper rungs crowd against a finite end, or climb past the largest float.
+  // The upper rungs crowd against a finite end, or climb to the largest float.
   var tuner = Tuner.new(1.0, each(100.0, F64.infinity()), 8, longest_round_steps: 1)
   for _ in 0..2000 {
     var energies = [0.0; 8]
@@ -118,7 +118,8 @@ test "a ladder that ran out of room under a stuck copy spreads out once that's f
     _ = tuner.step(energies, [0.5; 4])
   }
 
-  expect last_round(tuner).temperatures_for(8) fails :too_crowded
+  suggested = last_round(tuner).temperatures_for(8)
+  expect suggested[6] == suggested[7].nextafter(0.0)
 
   // Now each gap rejects by how much of the range from 1 to 10 it covers.
   for _ in 0..20 {

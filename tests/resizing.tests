@@ -163,7 +163,7 @@ test "a request for rungs that can't be told apart is refused" {
 test "a request for more copies than there are floats is refused at once" {
   var tuner = Tuner.new(1.0, each(16.0, 1e300, F64.infinity()), 3)
   run_with_top_rise(edit tuner, steps: 16, rise: each(0.0, 1e9))
-  expect_refusal(tuner, Int.max_value(), :too_crowded)
+  expect_refusal(tuner, each(1 << 60, Int.max_value()), :too_crowded)
 }
 
 test "the number that's running is accepted even if the rejections are where there's no room" {

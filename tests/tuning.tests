@@ -54,7 +54,7 @@ test "a ladder that has crowded up against a forbidden copy spreads out once tha
   }
 
   stuck = tuner.last_round else panic("twelve rounds have finished")
-  expect stuck.temperatures_for(48) fails :too_crowded
+  expect stuck.temperatures_for(48)[46] == F64(100).nextafter(0.0)
 
   var rng = random.new(1)
   freed = Landscape.normal(5.0).run(edit tuner, 3, edit rng)
