@@ -80,6 +80,14 @@ test "a copy that was stuck long ago doesn't stop me from adding copies" {
   expect is_good(run_freed(edit tuner, 12))
 }
 
+test "the ladder evens out if I shrink it to three copies after a stuck spell" {
+  var tuner = Tuner.new(1.0, 100.0, 8, longest_round_steps: 16)
+  (rounds, first_stuck_copy) = each((18, 1), (40, 2))
+  run_stuck(edit tuner, rounds, first_stuck_copy)
+  _ = tuner.resize(3)
+  expect unevenness(run_freed(edit tuner, 12)) <= 0.1
+}
+
 type Copies = Int where 3 <= it <= 8
 type Rounds = Int where 1 <= it <= 70
 type Level = Int where 1 <= it <= 99
