@@ -162,6 +162,24 @@ test "no spell stops a resize, or stops a healthy ladder from evening out" (
   expect tuner.resize(16) succeeds
 }
 
+// Wide gaps contradict nothing, and one middle rung can't be on both sides of a place at once.
+test "three copies even out after any round of any trouble" (
+  copies: Copies,
+  trouble: Trouble,
+  penalty: Penalty,
+) {
+  set_time_limit(120s)
+
+  var tuner = Tuner.new(1.0, 100.0, copies, longest_round_steps: 4)
+  spell = Spell { trouble, penalty, rounds: 60, copies_after: 3 }
+  for _ in 0..spell.rounds {
+    _ = run(edit tuner, 1, (id, temperature) => spell.energy(id, temperature))
+    var freed = copy tuner
+    _ = freed.resize(spell.copies_after)
+    expect evens_out(edit freed, steepness: 1.0)
+  }
+}
+
 type ManyCopies = Int where 5 <= it <= 12
 type TopPercent = Int where 80 <= it <= 100
 
