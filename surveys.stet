@@ -13,6 +13,9 @@ const tolerance = 0.25
 // good. If a band has moved there, that share grows with each round that misses it.
 const doubt = 0.003
 
+// A gap whose rungs are within this share of each other is only a few hundred floats wide.
+const wall_width = 1e-13
+
 // Fitting one survey undoes some of the fit to the one before, so the two take this many turns.
 // With many more, a survey that's out of date would pack its rejections into the slivers that are
 // left.
@@ -102,7 +105,7 @@ pub fn Survey.respaced(self, earlier: [Survey], size: Int) -> Ladder? {
   }
 
   detailed = @detailed_by(earlier)
-  best = if @misplaces(detailed) { detailed } else { self }
+  best = if @misplaces(detailed) and not detailed.has_wall() { detailed } else { self }
   best.ladder.respaced(best.rates, size, @top_scale)
 }
 
@@ -156,6 +159,18 @@ fn Survey.misplaces(self, detailed: Survey) -> Bool {
   }
 
   false
+}
+
+// Whether rejections have been traced to gaps that are too narrow to split much further. No ladder
+// could close those, so they come from something like a stuck copy, and not from a band. A rung
+// that went by them might never move far enough to show that they're gone.
+fn Survey.has_wall(self) -> Bool {
+  var walled = 0.0
+  for gap, rate in @rates {
+    if @ladder.width(gap, @top_scale) < wall_width { walled += rate }
+  }
+
+  walled > tolerance
 }
 
 // The temperature that has this much of a gap's rate below it, going by this survey alone.

@@ -74,3 +74,16 @@ test "rungs stay in a narrow band that's at either end of a wide gap" {
   respaced = latest.respaced(earlier, 4) else panic("there should be room")
   expect respaced.temperatures[1..3].all(temperature => 100.0 < temperature < 101.0)
 }
+
+test "earlier surveys move no rung if they trace the rejections to a few floats" {
+  earlier = [survey([1.0, 100.0, 100.0 + each(2e-14, 5e-12), 1e4], [0.0, 1.0, 0.0])]
+  latest = survey([1.0, 2.0, 1e4], [0.2, 1.0])
+  size = each(3, 9)
+  expect latest.respaced(earlier, size) == latest.ladder.respaced(latest.rates, size)
+}
+
+test "a band of 1 in a trillion still draws the rungs" {
+  earlier = [survey([1.0, 100.0, 100.0 + 1e-10, 1e4], [0.0, 1.0, 0.0])]
+  latest = survey([1.0, 2.0, 1e4], [0.2, 1.0])
+  expect latest.respaced(earlier, 3) is some(new) and new.temperatures[1].is_near(100.0, 1e-9)
+}

@@ -76,8 +76,10 @@ test "a copy that was stuck long ago doesn't stop me from adding copies" {
     for copies in 2..=16 { expect round.temperatures_for(copies) succeeds }
   }
 
+  // The new rungs are spread out, and not crowded where that copy was.
   _ = tuner.resize(8)
-  expect is_good(run_freed(edit tuner, 12))
+  expect unevenness(run_freed(edit tuner, 1)) <= 0.25
+  expect is_good(run_freed(edit tuner, 11))
 }
 
 test "the ladder evens out if I shrink it to three copies after a stuck spell" {
