@@ -1,7 +1,7 @@
 // Real searches whose coldest temperature is "about zero". Their cold copies settle in different
 // local minima, so every gap between them rejects nearly everything, wherever the rungs are.
 
-import random
+import random { Rng }
 import tempering { Round, Tuner }
 import /demo/tours { Tour, Town }
 
@@ -26,4 +26,40 @@ test "a search for a short tour wastes few rungs on a coldest temperature of 1e-
   cold = round.temperatures().count(temperature => temperature < 0.001)
   shut = round.rejection_rates.count(rate => rate > 0.75)
   expect cold <= 8 and shut <= 6 and round.advice().copies() <= 40
+}
+
+// A copy in a rugged landscape. Leaving its valley takes a climb of 1, and the valleys' depths are
+// normal. So next to nothing happens below a temperature of 0.1.
+fn try_leaving(edit depth: F64, temperature: F64, edit rng: Rng) {
+  other = rng.normal()
+  if rng.chance((-(1.0 + max(other - depth, 0.0)) / temperature).exp()) { depth = other }
+}
+
+type TooCold = Int where 6 <= it <= 30
+type Copies = Int where 16 <= it <= 32
+type UnitExponent = Int where -100 <= it <= 100
+
+// The energies are in any units, with any constant added.
+test "few rungs stay where no copy can move, from up to 30 powers of ten too cold" (
+  too_cold: TooCold,
+  copies: Copies,
+  exponent: UnitExponent,
+  shift: i16,
+  seed: u32,
+) {
+  unit = F64(10).powi(exponent)
+  hottest = each(10.0 * unit, F64.infinity())
+  var tuner = Tuner.new(unit / F64(10).powi(too_cold), 10.0 * unit, copies)
+  tuner = Tuner.from_temperatures(tuner.temperatures()[..copies - 1] + [hottest])
+  var rng = random.new(seed), depths = List.filled_by(copies, _ => rng.normal())
+  while tuner.rounds_finished() < 8 {
+    for copy_id, edit depth in depths {
+      try_leaving(edit depth, tuner.temperature_of(copy_id) / unit, edit rng)
+    }
+
+    energies = depths.map(depth => (depth + F64(shift)) * unit)
+    _ = tuner.step(energies, List.filled_by(copies / 2, _ => rng.float()))
+  }
+
+  expect tuner.temperatures().count(temperature => temperature < 0.001 * unit) <= copies / 3
 }
