@@ -31,6 +31,7 @@
 - A copy's first round trip starts when it's first on the hottest rung. Trips carry on through respacing and freezing, and count toward the round that they end in, unless that round is started again.
 - Respacing comes after the swaps of the step that ends a round. Copies keep their rungs. A round with no rejections leaves the ladder exactly as it is.
 - The round that has just ended decides how much each gap rejects, and so which gap each new rung goes in. Earlier rounds only say where in a gap its rejections lie, and a newer one overrules an older one. That goes for `temperatures_for` too, frozen or not.
+- Where the search has stalled for the cold, gaps get no rungs. A climb is an energy that's above both its copy's and its rung's at the round's step before, by over 1 in 10^12. A rung has settled if it climbed in fewer than 1 step of 100. A gap is stalled if it rejected over 75%, its hotter rung has settled, and some rung above that hasn't. If a round of 32 steps or more has two or more stalled gaps, all gaps below the hottest of them count as rejecting nothing in its suggestions. Its rates, its advice and what later rounds remember of it are as measured.
 - Earlier rounds are used only if, at one of their rungs, they put the rejections more than 0.25 of a rate away from where the latest round alone would. Then the rules below apply to the parts that their rungs cut the gaps into. They aren't used while they put over 0.25 in parts that are narrower than 1 in 10^13, as a stuck copy leads them to.
 - Two rounds contradict each other if a gap in one rejected over 0.25 more than all the gaps that it overlaps in the other. The older one is then forgotten for good, along with every round before it.
 - If a round that was cut short would remember over 32 earlier ones, it forgets one of them for good. That's the oldest one that ran on the same ladder as the next. If there's none, it keeps the latest 16, and of the others forgets the one whose highest and lowest rates were closest, or the oldest of those that tie.

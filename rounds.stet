@@ -3,6 +3,7 @@
 // round, at which they stop growing.
 
 import ./advice { Advice }
+import ./climbs { Climbs }
 import ./ladder { Ladder, LadderError }
 import ./rises { Rises }
 import ./surveys { Survey }
@@ -21,6 +22,8 @@ pub type Round {
   ladder: Ladder,
   // The scale of the energies that the top gap rejected, or zero if it wasn't measured.
   internal readonly top_scale: F64,
+  // How many of the coldest gaps get no rungs, since the search has stalled there.
+  ignored_gaps: Size,
   // What the rounds before it measured, oldest first, as far back as it agrees with them. Once
   // rounds are cut short, some of those are left out.
   internal readonly earlier: List<Survey>,
@@ -67,7 +70,12 @@ pub fn Round.temperatures_for(self, copies: Int) -> List<F64> fails LadderError 
 internal fn Round.respaced(self, size: Int) -> Ladder? {
   require size >= 2
 
-  @survey().respaced(@earlier, size)
+  // Later rounds remember the rates as they were measured, since they compare their own with them.
+  rates = List.filled_by(@rejection_rates.size, gap => {
+    if gap < @ignored_gaps { 0.0 } else { @rejection_rates[gap] }
+  })
+
+  Survey { ..@survey(), rates }.respaced(@earlier, size)
 }
 
 fn Round.survey(self) -> Survey {
@@ -121,7 +129,9 @@ pub proof fn only_measurements_matter(a: Round, b: Round, size: Int) {
   require identical(a.rejection_rates, b.rejection_rates) and identical(a.top_scale, b.top_scale)
 
   claim a.advice() == b.advice()
-  claim if identical(a.earlier, b.earlier) and a.temperatures_for(size) returns first {
+
+  spec knows_the_same = a.ignored_gaps == b.ignored_gaps and identical(a.earlier, b.earlier)
+  claim if knows_the_same and a.temperatures_for(size) returns first {
     b.temperatures_for(size) returns second and identical(first, second)
   }
 }
@@ -135,14 +145,16 @@ pub type Tally {
   pub readonly round_trips: Size = 0,
   pub readonly rejections: List<F64>,
   pub readonly top_rises: Rises = Rises.new(),
+  pub readonly climbs: Climbs,
 }
+  claim @climbs.rungs() == @rejections.size + 1
   claim if @longest is some(limit) { @length <= limit }
   claim every total in @rejections { is_possible_total(total, @steps) }
 
 // Starts a round of the wanted length, or of the longest if that's shorter.
 pub fn Tally.new(gaps: Size, wanted: RoundLength, longest: RoundLength?) -> Tally {
   length = if longest is some(limit) { min(wanted, limit) } else { wanted }
-  Tally { length, longest, rejections: List.filled(gaps, 0.0) }
+  Tally { length, longest, rejections: List.filled(gaps, 0.0), climbs: Climbs.new(gaps + 1) }
 }
 
 pub fn Tally.gaps(self) -> Size { @rejections.size }
@@ -174,6 +186,16 @@ pub fn Tally.record(edit self, swap_chances: [F64], ended_trip: Bool) {
 // Adds how far the hottest copy's energy was above its neighbor's at one step.
 pub fn Tally.record_top_rise(edit self, rise: F64, swap_chance: F64) {
   @top_rises.add(rise, 1.0 - swap_chance)
+}
+
+// Adds each copy's energy at one step. `holders` has the copy on each rung.
+pub fn Tally.record_climbs(edit self, energies: [F64], holders: [Size]) {
+  require energies.size == @gaps() + 1 and holders.size == energies.size
+  proved require every copy_id in holders { copy_id < energies.size }
+
+  claim identical(self, Tally { ..old self, climbs: @climbs })
+
+  @climbs.record(energies, holders)
 }
 
 // Starts this round again on a ladder with this many gaps, and drops what it had measured.
@@ -222,10 +244,12 @@ fn Tally.finish(edit self, measured: Ladder) -> Round {
   proved require measured.size() == @gaps() + 1 and @steps >= @length
 
   @rounds_finished += 1
+  rates = @rejections.map(total => total / F64(@steps))
   round = Round {
     number: @rounds_finished,
     steps: @steps,
-    rejection_rates: @rejections.map(total => total / F64(@steps)),
+    ignored_gaps: @climbs.gaps_to_ignore(rates, @steps),
+    rejection_rates: rates,
     round_trips: @round_trips,
     ladder: measured,
     top_scale: @top_rises.scale(),

@@ -7,6 +7,7 @@
 pub module
 
 import ./advice
+import ./climbs { Climbs }
 import ./ladder { Ladder }
 import ./metropolis { Contender }
 import ./placement { Placement }
@@ -299,6 +300,7 @@ pub fn Tuner.step(edit self, energies: [F64], draws: [F64]) -> List<Swap> fails 
 
   @check_report(energies, draws)
   chances = @swap_chances(energies)
+  @tally.record_climbs(energies, @placement.holders)
   if not @ladder.hottest().is_finite() { @measure_top_gap(energies, chances) }
 
   // Settling this before the swaps keeps the proof short.
@@ -482,6 +484,7 @@ spec fn Tuner.is_new(self, first_round_steps: Int, longest_round_steps: RoundLen
     and @trips_before_round() == 0
     and @tally.rejections.all(total => total == 0.0)
     and identical(@tally.top_rises, Rises.new())
+    and identical(@tally.climbs, Climbs.new(@copies()))
     and @tally.longest == longest_round_steps
     and @round_end() == rounds.held_to(longest_round_steps, first_round_steps)
     and every copy_id in 0..@copies() { @rung_of(copy_id) == copy_id }
@@ -526,6 +529,7 @@ spec fn Tuner.has_restarted_round(self, before: Tuner) -> Bool {
     and @trips_before_round() == @round_trips()
     and @tally.rejections.all(total => total == 0.0)
     and identical(@tally.top_rises, Rises.new())
+    and identical(@tally.climbs, Climbs.new(@copies()))
 }
 
 // The round suggests a ladder for these copies, and that's the one in use.
