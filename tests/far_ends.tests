@@ -66,3 +66,8 @@ test "a ladder whose ends are both as far out as can be is even by round 10" {
   var rng = random.new(each(0..8)), tuner = Tuner.new(1e-300, 1e300, 8)
   expect unevenness(Landscape.switches(20).run(edit tuner, 10, edit rng)) < 0.2
 }
+
+test "a ladder stays even though its first round had a rung among those that matter" {
+  (seventh, eighth) = late_unevenness(switches: 27, too_cold: 300, too_hot: 299, seed: 4)
+  expect seventh < 0.1 and eighth < 0.2
+}
