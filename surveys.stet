@@ -21,6 +21,10 @@ const wall_width = 1e-13
 // left.
 const turns = 3
 
+// Fitting starts from the parts' widths, but none counts as wider than this. A very wide part is
+// mostly empty, and those few turns couldn't move its share to a narrow one beside it.
+const widest_start = 4.0
+
 // Up to this many surveys are never thinned. Half as many lose a very narrow band now and then, and
 // a respacing's time goes with the square of their number.
 const enough_surveys = 32
@@ -113,7 +117,8 @@ pub fn Survey.respaced(self, earlier: [Survey], size: Int) -> Ladder? {
 // earlier surveys only decide those shares, and never how much a gap rejects in all.
 fn Survey.detailed_by(self, earlier: [Survey]) -> Survey {
   ladder = @ladder.with_rungs(earlier.flat_map(survey => survey.ladder.temperatures))
-  widths = List.filled_by(ladder.size() - 1, gap => ladder.width(gap, @top_scale))
+  widths =
+    List.filled_by(ladder.size() - 1, gap => min(ladder.width(gap, @top_scale), widest_start))
   var detailed = Survey { ladder, rates: widths, top_scale: @top_scale }
 
   // Going from the oldest to the newest lets each survey overrule those before it.
