@@ -54,7 +54,7 @@ Copies and rungs are numbered from 0, and rung 0 is the coldest. Lower energies 
 | `resize(copies)` | [Changes the number of copies](#changing-the-number-of-copies), and returns where each one's state comes from. |
 | `freeze()` | Stops respacing and resizing for good. Swaps and measuring carry on. |
 
-The first round has 16 steps, or the `first_round_steps` that you pass to either constructor, and each later one is twice as long, unless you [set a longest round](#setting-a-longest-round). The ladder is respaced as each ends, by that round's rates and by where earlier rounds found the rejections. It's tuned once a round's `rejection_rates` are about equal, which typically takes 6 to 10 rounds. That goes for an infinite hottest temperature too, since the tuner finds the scale of your energies from your reports. A slow search can take a few rounds more, since its rates only settle once its copies have caught up with their temperatures, and so can [a huge penalty or a sharp phase change](#a-narrow-band-of-rejections). An end may be many powers of ten colder or hotter than it needs to be, such as 1e-9 for "about zero". The ladder moves after a round is measured, so look at the rates once more after you freeze.
+The first round has 16 steps, or the `first_round_steps` that you pass to either constructor, and each later one is twice as long, unless you [set a longest round](#setting-a-longest-round). The ladder is respaced as each ends, by that round's rates and by where earlier rounds found the rejections. It's tuned once a round's `rejection_rates` are about equal, which typically takes 6 to 10 rounds. That goes for an infinite hottest temperature too, since the tuner finds the scale of your energies from your reports. A slow search can take a few rounds more, since its rates only settle once its copies have caught up with their temperatures, and so can [a huge penalty or a sharp phase change](#a-narrow-band-of-rejections). An end may be many powers of ten colder or hotter than it needs to be, such as 1e-9 for ["about zero"](#a-coldest-temperature-of-about-zero), which can cost a real search a few rounds too. The ladder moves after a round is measured, so look at the rates once more after you freeze.
 
 | On a `Round` | What it gives |
 |-|-|
@@ -145,17 +145,26 @@ fn main() {
 - **Run one more round before you freeze.** The new ladder hasn't been measured yet, and the new copies have to warm up to their temperatures.
 - **It's cheapest to ask as a round ends.** The round under way starts again with its full length, and drops what it had measured. Trips that had ended in it count toward the total, but toward no round.
 
-It fails with the first of these that applies, and then changes nothing: `:frozen`, `:no_finished_round`, `:too_few_copies` for under 2, or `:too_crowded` if the rungs would be too close to tell apart. Asking for the number that you already run is never too crowded. It changes nothing, and each copy continues itself.
+It fails with the first of these that applies, and then changes nothing: `:frozen`, `:no_finished_round`, `:too_few_copies` for under 2, or `:too_crowded` if there aren't that many floats from the coldest temperature to the hottest. Nothing that you report can cause that. Asking for the number that you already run is never too crowded. It changes nothing, and each copy continues itself.
 
 ## A top gap that can't be closed
 A forbidden state never moves down to take the place of an allowed one. So if nine in ten of the states at an infinite hottest temperature are forbidden, the top gap rejects at least 90% of its swaps wherever the rungs are. You can recognize such a gap by comparing a few rounds:
 - The last of the `rejection_rates` levels off above the others, at about the share of forbidden states.
-- The second-hottest temperature climbs in every round, and that rate doesn't fall.
+- The second-hottest temperature climbs in every round, up to the largest float, and that rate doesn't fall.
 - The gap just below the top one rejects less than the rest, often next to nothing.
 
-Tuning for longer won't help, and nor will more copies, though the advice stays `:at_least` if that rate is over 75%. The other gaps are still tuned, and the allowed states still make round trips, so freeze once the other rates have settled. For more trips, keep the hottest copy out of forbidden states, as your search does at a finite temperature.
+Tuning for longer won't help, and nor will more copies, though the advice stays `:at_least` if that rate is over 75%. The other gaps are still tuned however long you run, you can still change the number of copies, and the allowed states still make round trips, so freeze once the other rates have settled. For more trips, keep the hottest copy out of forbidden states, as your search does at a finite temperature.
 
-Under a finite hottest temperature, a copy that's stuck in a forbidden state rises to the top and stays there. The top gap then rejects everything, there are no round trips, and the rungs below it crowd upward. If they run out of room, the ladder stops moving, and `temperatures_for` and `resize` fail with `:too_crowded`. Tuning recovers once you put that copy in an allowed state. With a longest round, the rungs can run out of room under an infinite temperature too, since in a thousand rounds or so the second-hottest can climb to the largest float.
+Under a finite hottest temperature, a copy that's stuck in a forbidden state rises to the top and stays there. The top gap then rejects everything, there are no round trips, and the rungs below it crowd upward. They can end up on neighboring floats. Tuning recovers once you put that copy in an allowed state, however many copies were stuck and for however long, and usually within six rounds. If you run so few copies that gaps reject over 75% anyway, the place where they were stuck can pass for a narrow band for tens of rounds, or rarely over a hundred. Follow the advice, or start a new tuner.
+
+## A coldest temperature of about zero
+Far enough down, the copies of a real search stop moving, each in a local minimum of its own. The gaps between them reject nearly everything, and more rungs wouldn't open them. So the tuner counts how often the energy on each rung climbs. A gap is stalled if it rejects over 75% and its hotter rung climbs in fewer than 1 step of 100, while some rung above that is livelier. If two or more are stalled, the rungs leave every gap below the hottest of them. NOTES.md has the exact rule.
+
+The demo's search on 100 towns, with 46 copies from 1e-9, has about 3 rungs below 0.001 in round 12, and is advised to run about 49 copies. From 0.001 that's 47. Its round trips come about two rounds later, and a gap or two at the cold end can reject over 75% until then. The rates and the advice still count the stalled gaps, so the advice is too high in the first several rounds.
+
+That rule isn't always right:
+- **It can miss a stall.** It does if your cold copies' energies go on jittering, as they do if your moves shrink with the temperature or your energies are noisy, and in rounds of under 32 steps. It can also be too late if the ladder starts with only one rung that's warm enough to move, as with 16 copies and an end that's 70 powers of ten too cold. You'll see many cold gaps that reject over 75% round after round, and no round trips. Don't follow the advice then. Raise the coldest temperature to about a tenth of the smallest change in energy that matters to you.
+- **It can see a stall where there's none.** That happens if your copies rarely move between reports at temperatures that matter, or if the energy is constant between several narrow bands. Those gaps are then closed from the hottest down, which took up to four rounds more in trials. With too few copies to get them under 75%, the coldest gap stays wider than the rest. Make more moves between reports, or run more copies.
 
 ## A narrow band of rejections
 With a huge penalty or a sharp phase change, many rejections come from one narrow band of temperatures, and a gap that spans it rejects everything. No report shows where in that gap the band is, so the tuner closes in on it round by round, and a narrower band takes more rounds. Until then, round trips are few or none, and the advice is `:at_least`.
@@ -184,14 +193,14 @@ The tuner doesn't keep up with a narrow band that drifts all the time, as it may
 
 ## What's proved
 These rules hold for every call that returns, so they don't rule out [the panics below](#whats-checked-at-run-time). They also leave out two things:
-- **It isn't proved that tuning improves the ladder, or moves it at all.** Where a suggestion puts the rungs, and when it fails with `:too_crowded`, are only tested. REVIEWS.md has cases in which it goes on failing for good.
+- **It isn't proved that tuning improves the ladder, or moves it at all.** Where a suggestion puts the rungs is only tested, and so is finding where a search has stalled.
 - **The formula for a swap's chance is only tested,** except that the chance is 1 if the hotter copy's energy is no higher. The rules on swaps and rates take that chance as given.
 
 **The ladder**
-- The temperatures are always positive and strictly ordered. Each new ladder is checked for that, and the old one is kept if it fails.
+- The temperatures are always positive and strictly ordered. A starting ladder is checked for that, and refused if it isn't.
 - The coldest and hottest temperatures are the ones that you gave, and never move.
 - A new tuner isn't frozen, and only `freeze()` freezes it. Then it stays frozen, and no call changes the ladder.
-- Until then, each round's end moves the ladder to what that round's `temperatures_for` suggests, or leaves it alone if that fails. The only other thing that moves it is a `resize`.
+- Until then, each round's end moves the ladder to what that round's `temperatures_for` suggests. The only other thing that moves it is a `resize`.
 
 **Steps and swaps**
 - Every copy holds exactly one rung, and every rung has exactly one copy.
@@ -208,6 +217,7 @@ These rules hold for every call that returns, so they don't rule out [the panics
 
 **Advice and suggestions**
 - A round's advice depends only on that round. It's for at least 2 copies, and for fewer than twice as many as were run. It's `:at_least` exactly when some rate is over 75%. The count itself is only tested.
+- A round suggests a ladder for any number of copies from 2 up to the number of floats from one end to the other, or 2^56 if that's fewer, whatever was reported. There are always enough for the copies that it ran.
 - A round's suggestions depend only on that round and on the earlier ones that it remembers. Those are remembered unchanged and in order, and none is skipped until rounds are held to the longest.
 - Once rounds are held to the longest, the number that are remembered doesn't grow past 32. Which ones are forgotten, and when, is only tested.
 
@@ -216,20 +226,22 @@ These rules hold for every call that returns, so they don't rule out [the panics
 - A `resize` to another number moves the ladder to what the last round suggests for that number. The round under way starts again, with its full length and nothing measured. `last_round` and the count of steps stay as they are.
 - No copy is continued twice, growing loses none, and those that continue keep their order on the ladder. The coldest and hottest copies stay on their ends. Each copy's rung, number and origin follow the rules in NOTES.md.
 - No round trip is added or lost. A copy that continues keeps its count and its place in its trip, and a new one has neither.
-- A `resize` is refused exactly when the tuning is frozen, no round has finished, the number is under 2, or it isn't the number that's running and the last round can't suggest a ladder for it. The failure names the first of those that applies. A refusal changes nothing, and nor does asking for the number that's running.
+- A `resize` is refused exactly when the tuning is frozen, no round has finished, the number is under 2, or it isn't the number that's running and is past that limit on a round's suggestions. The failure names the first of those that applies. A refusal changes nothing, and nor does asking for the number that's running.
 
 ## What's only tested
 - Swaps don't bias the search. That's checked by detailed balance, and by comparing each rung's samples with its exact distribution, in a slow search of a double well too.
 - A swap's chance is from 0 to 1, for any energies. The prover can't follow `exp` or `pow`.
 - `Tuner.new` starts with equal ratios, and accepts proper ends. It can fail with `:too_crowded` if rungs would be within a few floats of each other, or past the largest float.
-- After a first round, each new rung has its share of the rejections below it, as worked out separately from the reports. After a later one, it's in the gap where that share falls. A round with no rejections leaves the ladder exactly as it is.
+- After a first round with no stalled gaps, each new rung has its share of the rejections below it, as worked out separately from the reports. After a later one, it's in the gap where that share falls. A round with no rejections leaves the ladder exactly as it is.
 - Respacing evens out the rejections, on landscapes whose best ladder is known and on one with a moderate phase change.
 - With about the advised copies, the gap at a huge penalty or a sharp phase change is closed by round 10 or 12, for at least 18 seeds of 20. On drawn searches with no noise, it stays closed.
 - Old measurements give way to new ones: the ladder evens out once a band is gone, and finds one that has moved.
 - On a landscape that goes quiet at both ends, with about the advised number of copies, the ladder is even by round 8 if its ends are up to 30 powers of ten too far out. With ends up to 300 out, a ladder that's even in round 7 is still even in round 8, and one from 1e-300 to 1e300 is even by round 10.
+- A search for a short tour from 1e-9 leaves few rungs below 0.001 by round 8, and so do drawn rugged searches from up to 30 powers of ten too cold. slow/about_zero.stet checks the tour of 100 towns, following the advice too, and is run by hand.
+- A ladder of 8 copies is good again in the 12th round after seven were stuck for any of 1 to 150 rounds. After drawn spells of stuck copies, penalties and resizes, it evens out within 300 rounds, even with 3 copies.
 - A search that takes one small move between reports ends up near the same ladder as one with independent energies. It does so from a good start or a bad one, and after a copy has been stuck for eight rounds.
 - An infinite hottest temperature tunes about as quickly as a well-chosen finite one, on posteriors of many widths and in many units, and so do the temperatures that a round suggests. That comparison uses independent energies.
-- A top gap that can't be closed shows the signs above, and states still make round trips.
+- A top gap that can't be closed shows the signs above, and states still make round trips. The other gaps still follow a search that changes after 2,500 rounds of it.
 - The advice settles on the same count from too few copies or too many, and beats half or twice that count.
 - Tuning carries on well after a `resize`. Following the advice in 200 dimensions goes from 4 copies to an even ladder of about 49 in eight rounds. The gap at a huge penalty stays closed after shrinking from 24 copies to 10, for at least 19 seeds of 20.
 - A longest round changes no answer until a round is first cut short.

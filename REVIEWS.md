@@ -52,3 +52,6 @@ The code is as it was above, so those three bugs are still open, and the numbers
 
 ### For the owner to decide
 - **Should the tuner keep up with a band that drifts?** README.md says that a band that moves has to be found again, and that you may change the search while it's tuning. A search that changes a little all the time, as with a penalty that's raised gradually, pays that cost again and again. I ran 8 copies from 0.6 to 20 with a longest round of 512, on a phase change whose width is 1 in 1,000 or 1 in 10,000, for 200 rounds on each of five seeds. When it moved by a tenth of its width a round, under 1% of the rounds had a gap that rejected over 75%. At three tenths, 16% to 20% did, and at a whole width, 48% to 72%. The gap closed again once the band stopped.
+
+## Since those reviews
+Bugs 1, 2 and 4 are fixed, and the owner has settled the three questions, as README.md and NOTES.md now say. Bug 3 is still open.
