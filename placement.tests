@@ -1,3 +1,5 @@
+import ./tests/helpers { continues, new_from }
+
 test "each copy starts on the rung with its number" {
   placement = Placement.new(3)
   expect placement.holders == [0, 1, 2] and placement.rungs == [0, 1, 2]
@@ -33,10 +35,6 @@ test "of two rungs that are equally near, the colder is taken" {
 test "the longest ladders are spread exactly" {
   expect spread(257, over: 1 << 56)[255] == 255 * (1 << 48) - 1
 }
-
-fn continues(old_copy: Size) -> Origin { Origin { old_copy, is_new: false } }
-
-fn new_from(old_copy: Size) -> Origin { Origin { old_copy, is_new: true } }
 
 test "new copies fill the empty rungs, coldest first, each from the nearest old copy below it" {
   var placement = Placement.on([1, 0, 2])

@@ -1,8 +1,10 @@
-fn Tuner.holders(self) -> List<Int> { List.filled_by(@copies(), rung => Int(@copy_at(rung))) }
+import ./tests/helpers {
+  finish_round, holders, last_round, run_with_equal_energies, run_with_rung_energies,
+}
 
 test "a new tuner has each copy on its own rung" {
   tuner = Tuner.new(1.0, 16.0, 3)
-  expect tuner.temperatures() == [1.0, 4.0, 16.0] and tuner.holders() == [0, 1, 2]
+  expect tuner.temperatures() == [1.0, 4.0, 16.0] and holders(tuner) == [0, 1, 2]
   expect tuner.copies() == 3 and tuner.draws_per_step() == 1 and tuner.steps == 0
 }
 
@@ -15,7 +17,7 @@ test "even and odd gaps take turns" {
   var tuner = Tuner.from_temperatures([1.0, 2.0, 3.0, 4.0])
   expect tuner.step([0.0; 4], [0.5, 0.5]).map(swap => swap.gap) == [0, 2]
   expect tuner.step([0.0; 4], [0.5, 0.5]) == [Swap { gap: 1, heated: 0, cooled: 3 }]
-  expect tuner.holders() == [1, 3, 0, 2] and tuner.steps == 2
+  expect holders(tuner) == [1, 3, 0, 2] and tuner.steps == 2
   expect tuner.rung_of(0) == 2 and tuner.temperature_of(0) == 3.0
 }
 
@@ -28,7 +30,7 @@ test "each gap is decided by its own random number" {
 test "energies are listed by copy, wherever the copies are" {
   var tuner = Tuner.from_temperatures([1.0, 2.0, 4.0])
   _ = tuner.step([0.0; 3], [0.5])
-  expect tuner.holders() == [1, 0, 2]
+  expect holders(tuner) == [1, 0, 2]
 
   // Copy 0 is better than copy 2, which is just above it, though copy 1 isn't.
   expect tuner.step([-1000.0, 1000.0, 0.0], [0.5]).is_empty()
@@ -55,12 +57,10 @@ test "a refusal says what's wrong with the report" {
 test "with no rejections, every copy makes a round trip in twice as many steps as there are rungs" {
   copies = each(2, 3, 4, 9)
   var tuner = Tuner.new(1.0, 16.0, copies)
-  energies = List.filled(copies, 0.0)
-  draws = List.filled(tuner.draws_per_step(), 0.5)
-  for _ in 0..4 * copies { _ = tuner.step(energies, draws) }
+  run_with_equal_energies(edit tuner, 4 * copies)
 
   before = tuner
-  for _ in 0..2 * copies { _ = tuner.step(energies, draws) }
+  run_with_equal_energies(edit tuner, 2 * copies)
   expect tuner.round_trips() == before.round_trips() + copies
   for copy_id in 0..copies {
     expect tuner.round_trips_of(copy_id) == before.round_trips_of(copy_id) + 1
@@ -76,62 +76,52 @@ test "one gap that never swaps stops all round trips" {
   expect tuner.round_trips() == 0
 }
 
-// Takes steps in which each rung has the same energy, whichever copy holds it.
-fn Tuner.run_with_rung_energies(edit self, steps: Int, by_rung: [F64]) {
-  for _ in 0..steps {
-    energies = List.filled_by(@copies(), copy_id => by_rung[@rung_of(copy_id)])
-    _ = @step(energies, List.filled(@draws_per_step(), 0.5))
-  }
-}
-
-fn Tuner.finished_round(self) -> Round { @last_round else panic("no round has finished") }
-
 test "each round is twice as long as the one before" {
   var tuner = Tuner.new(1.0, 16.0, 3, first_round_steps: 3)
   for index, length in [3, 6, 12, 24] {
-    tuner.run_with_rung_energies(length - 1, [0.0; 3])
+    run_with_equal_energies(edit tuner, length - 1)
     expect tuner.rounds_finished() == index
-    tuner.run_with_rung_energies(1, [0.0; 3])
+    run_with_equal_energies(edit tuner, 1)
     expect tuner.rounds_finished() == index + 1
-    expect tuner.finished_round().number == index + 1 and tuner.finished_round().steps == length
+    expect last_round(tuner).number == index + 1 and last_round(tuner).steps == length
   }
 }
 
 test "the first round has 16 steps by default" {
   var tuner = Tuner.new(1.0, 16.0, 3)
-  tuner.run_with_rung_energies(15, [0.0; 3])
+  run_with_equal_energies(edit tuner, 15)
   expect tuner.last_round is none
-  tuner.run_with_rung_energies(1, [0.0; 3])
-  expect tuner.finished_round().steps == 16
+  run_with_equal_energies(edit tuner, 1)
+  expect last_round(tuner).steps == 16
 }
 
 test "a round has each gap's mean chance of a rejection, and nothing from earlier rounds" {
   var tuner = Tuner.from_temperatures([1.0, 2.0, 4.0], first_round_steps: 2)
-  tuner.run_with_rung_energies(1, [0.0, 2.0, 2.0])
-  tuner.run_with_rung_energies(1, [0.0, 0.0, F64.infinity()])
-  first = tuner.finished_round()
+  run_with_rung_energies(edit tuner, 1, [0.0, 2.0, 2.0])
+  run_with_rung_energies(edit tuner, 1, [0.0, 0.0, F64.infinity()])
+  first = last_round(tuner)
   expect first.temperatures() == [1.0, 2.0, 4.0]
   expect first.rejection_rates[0].is_near((1.0 - F64(-1).exp()) / 2.0, 1e-15)
   expect first.rejection_rates[1] == 0.5
 
-  tuner.run_with_rung_energies(4, [0.0; 3])
-  expect tuner.finished_round().rejection_rates == [0.0, 0.0]
+  run_with_equal_energies(edit tuner, 4)
+  expect last_round(tuner).rejection_rates == [0.0, 0.0]
 }
 
 test "a round counts the trips that end in it" {
   var tuner = Tuner.new(1.0, 16.0, 3)
-  tuner.run_with_rung_energies(16, [0.0; 3])
-  first = tuner.finished_round().round_trips
-  tuner.run_with_rung_energies(32, [0.0; 3])
-  expect tuner.finished_round().round_trips == 16 and tuner.round_trips() == first + 16
+  run_with_equal_energies(edit tuner, 16)
+  first = last_round(tuner).round_trips
+  run_with_equal_energies(edit tuner, 32)
+  expect last_round(tuner).round_trips == 16 and tuner.round_trips() == first + 16
 }
 
 test "the ladder is respaced when a round ends, and the copies keep their rungs" {
   var tuner = Tuner.from_temperatures([1.0, 4.0, 64.0], first_round_steps: 2)
-  tuner.run_with_rung_energies(1, [0.0, 0.0, F64.infinity()])
-  expect tuner.temperatures() == [1.0, 4.0, 64.0] and tuner.holders() == [1, 0, 2]
-  tuner.run_with_rung_energies(1, [0.0, 0.0, F64.infinity()])
-  expect tuner.temperatures() == [1.0, 16.0, 64.0] and tuner.holders() == [1, 0, 2]
+  run_with_rung_energies(edit tuner, 1, [0.0, 0.0, F64.infinity()])
+  expect tuner.temperatures() == [1.0, 4.0, 64.0] and holders(tuner) == [1, 0, 2]
+  run_with_rung_energies(edit tuner, 1, [0.0, 0.0, F64.infinity()])
+  expect tuner.temperatures() == [1.0, 16.0, 64.0] and holders(tuner) == [1, 0, 2]
 }
 
 test "late rounds halve the range that a shut gap can be in, just as early ones do" {
@@ -141,7 +131,8 @@ test "late rounds halve the range that a shut gap can be in, just as early ones 
   for round in 0..16 {
     is_above = round % 2 == 0
     if is_above { cold = tuner.temperatures()[1] } else { hot = tuner.temperatures()[1] }
-    tuner.run_with_rung_energies(
+    run_with_rung_energies(
+      edit tuner,
       1 << round,
       if is_above { [0.0, 0.0, 1e9] } else { [0.0, 1e9, 1e9] },
     )
@@ -150,43 +141,41 @@ test "late rounds halve the range that a shut gap can be in, just as early ones 
 }
 
 // Runs a round in which the gap that spans this temperature rejects everything, and no other does.
-fn Tuner.run_round_with_wall(edit self, wall: F64) {
-  energies = @temperatures().map(temperature => if temperature < wall { 0.0 } else { 1e100 })
-  @run_with_rung_energies(@tally.length, energies)
+fn run_round_with_band(edit tuner: Tuner, band: F64) {
+  energies = tuner.temperatures().map(temperature => if temperature < band { 0.0 } else { 1e100 })
+  _ = finish_round(edit tuner, energies)
 }
 
 test "a round that I keep gives the same suggestions however far the tuner goes on" {
   var tuner = Tuner.new(1.0, 64.0, 3, first_round_steps: 1)
-  for _ in 0..4 { tuner.run_round_with_wall(10.0) }
-  kept = tuner.finished_round()
+  for _ in 0..4 { run_round_with_band(edit tuner, 10.0) }
+  kept = last_round(tuner)
   suggested = kept.temperatures_for(5)
-  for _ in 0..4 { tuner.run_round_with_wall(each(10.0, 2.0)) }
+  for _ in 0..4 { run_round_with_band(edit tuner, each(10.0, 2.0)) }
   expect kept.temperatures_for(5) == suggested
 }
 
 test "suggestions for more copies put them where earlier rounds found the rejections" {
   var tuner = Tuner.new(1.0, 64.0, 3, first_round_steps: 1)
-  for _ in 0..8 { tuner.run_round_with_wall(10.0) }
-  expect tuner.finished_round().temperatures_for(9)[1..8].all(each => each.is_near(10.0, 0.3))
+  for _ in 0..8 { run_round_with_band(edit tuner, 10.0) }
+  expect last_round(tuner).temperatures_for(9)[1..8].all(each => each.is_near(10.0, 0.3))
 }
 
 test "a round with no rejections leaves the ladder as it is, whatever earlier rounds measured" {
   var tuner = Tuner.new(1.0, each(64.0, F64.infinity()), 5, first_round_steps: 1)
   rise = each(0.1, 1e9)
-  for _ in 0..4 {
-    tuner.run_with_rung_energies(tuner.tally.length, [0.0, 0.0, rise, rise, rise])
-  }
+  for _ in 0..4 { _ = finish_round(edit tuner, [0.0, 0.0, rise, rise, rise]) }
 
   before = copy tuner.temperatures()
-  tuner.run_with_rung_energies(16, [0.0; 5])
+  run_with_equal_energies(edit tuner, 16)
   expect tuner.rounds_finished() == 5 and tuner.temperatures() == before
 }
 
 test "a band that has moved is found again, even just past where earlier rounds ruled it out" {
   var tuner = Tuner.new(1.0, 64.0, 3, first_round_steps: 1)
-  for _ in 0..3 { tuner.run_round_with_wall(10.0) }
+  for _ in 0..3 { run_round_with_band(edit tuner, 10.0) }
   moved = each(2.0, 7.5, 12.0, 17.0, 50.0)
-  for _ in 0..14 { tuner.run_round_with_wall(moved) }
+  for _ in 0..14 { run_round_with_band(edit tuner, moved) }
   expect (tuner.temperatures()[1] / moved).is_near(1.0, 0.03)
 }
 
@@ -194,22 +183,22 @@ test "what's remembered stops growing once rounds are held to the longest, froze
   var tuner = Tuner.new(1.0, 64.0, 3, first_round_steps: 1, longest_round_steps: each(1, 3, 4))
   if each(false, true) { tuner.freeze() }
   for finished in 0..100 {
-    tuner.run_with_rung_energies(tuner.tally.length, [0.0, 1.0, 8.0])
-    expect tuner.finished_round().earlier.size == min(finished, 32)
+    _ = finish_round(edit tuner, [0.0, 1.0, 8.0])
+    expect last_round(tuner).earlier.size == min(finished, 32)
   }
 }
 
 test "a frozen tuner still suggests rungs at a band that it found hundreds of rounds ago" {
   var tuner = Tuner.new(1.0, 64.0, 3, longest_round_steps: 1)
-  for _ in 0..8 { tuner.run_round_with_wall(10.0) }
+  for _ in 0..8 { run_round_with_band(edit tuner, 10.0) }
   tuner.freeze()
-  for _ in 0..300 { tuner.run_round_with_wall(10.0) }
-  expect tuner.finished_round().temperatures_for(9)[1..8].all(each => each.is_near(10.0, 0.3))
+  for _ in 0..300 { run_round_with_band(edit tuner, 10.0) }
+  expect last_round(tuner).temperatures_for(9)[1..8].all(each => each.is_near(10.0, 0.3))
 }
 
 test "even the rarest rejections move the ladder" {
   var tuner = Tuner.from_temperatures([1.0, 4.0, 64.0])
-  tuner.run_with_rung_energies(16, [0.0, 0.0, each(1e-3, 1e-8, 1e-14)])
+  run_with_rung_energies(edit tuner, 16, [0.0, 0.0, each(1e-3, 1e-8, 1e-14)])
   expect tuner.temperatures() == [1.0, 16.0, 64.0]
 }
 
@@ -220,7 +209,7 @@ test "a ladder of many thousands of rungs is respaced too" {
   energies =
     List.filled_by(gaps + 1, rung => { tuner.temperatures()[min(rung, gaps / 2)] * F64(gaps) })
 
-  tuner.run_with_rung_energies(1, energies)
+  run_with_rung_energies(edit tuner, 1, energies)
   for rung in 0..gaps {
     expect tuner.temperatures()[rung].log10().is_near(F64(rung) / F64(gaps), 1e-9)
   }
@@ -229,75 +218,75 @@ test "a ladder of many thousands of rungs is respaced too" {
 test "a round with no rejections leaves the ladder exactly as it is" {
   temperatures = [1e-300, 0.1, 0.3, 0.7, 1.1, 1e5, each(1e300, F64.infinity())]
   var tuner = Tuner.from_temperatures(temperatures)
-  tuner.run_with_rung_energies(16, [6.0, 5.0, 4.0, 3.0, 2.0, 1.0, 0.0])
+  run_with_rung_energies(edit tuner, 16, [6.0, 5.0, 4.0, 3.0, 2.0, 1.0, 0.0])
   expect tuner.rounds_finished() == 1 and tuner.temperatures() == temperatures
 }
 
 test "below an infinite rung, the ladder moves to the scale of the last round's energies" {
   var tuner = Tuner.from_temperatures([1.0, 2.0, F64.infinity()], first_round_steps: 2)
-  tuner.run_with_rung_energies(2, [-7e12, -7e12, -6e12])
+  run_with_rung_energies(edit tuner, 2, [-7e12, -7e12, -6e12])
   moved = tuner.temperatures()[1]
   expect moved.is_near((2e12 * F64(1).exp()).sqrt(), 1e-3)
 
   // Forbidden states have no scale, and the first round's isn't carried over.
-  tuner.run_with_rung_energies(4, [0.0, 0.0, F64.infinity()])
+  run_with_rung_energies(edit tuner, 4, [0.0, 0.0, F64.infinity()])
   expect tuner.temperatures()[1] == 2.0 * moved
 }
 
 test "rises that the top gap would accept don't drag its scale down" {
   var tuner = Tuner.from_temperatures([1.0, 2.0, F64.infinity()])
-  tuner.run_with_rung_energies(15, [0.0, 0.0, 1e-12])
-  tuner.run_with_rung_energies(1, [0.0, 0.0, 1e12])
+  run_with_rung_energies(edit tuner, 15, [0.0, 0.0, 1e-12])
+  run_with_rung_energies(edit tuner, 1, [0.0, 0.0, 1e12])
   expect tuner.temperatures()[1].is_near((2e12 * F64(1).exp()).sqrt(), 1e-2)
 }
 
 test "rungs that have no room to move stay put, and move again once they do" {
   crowded = [1.0, 1.0 + F64.epsilon(), 4.0]
   var tuner = Tuner.from_temperatures(crowded, first_round_steps: 1)
-  tuner.run_with_rung_energies(1, [0.0, F64.infinity(), 0.0])
+  run_with_rung_energies(edit tuner, 1, [0.0, F64.infinity(), 0.0])
   expect tuner.rounds_finished() == 1 and tuner.temperatures() == crowded
-  tuner.run_with_rung_energies(2, [0.0, 0.0, F64.infinity()])
+  run_with_rung_energies(edit tuner, 2, [0.0, 0.0, F64.infinity()])
   expect tuner.temperatures()[1].is_near(2.0, 1e-12)
 }
 
 test "a frozen ladder stays as it is, even on the last step of a round" {
   var tuner = Tuner.from_temperatures([1.0, 4.0, 64.0], first_round_steps: 2)
-  tuner.run_with_rung_energies(each(0, 1), [0.0, 0.0, F64.infinity()])
+  run_with_rung_energies(edit tuner, each(0, 1), [0.0, 0.0, F64.infinity()])
   expect not tuner.is_frozen
   tuner.freeze()
-  tuner.run_with_rung_energies(20, [0.0, 0.0, F64.infinity()])
+  run_with_rung_energies(edit tuner, 20, [0.0, 0.0, F64.infinity()])
   expect tuner.is_frozen and tuner.temperatures() == [1.0, 4.0, 64.0]
 }
 
 test "the tuner never freezes itself, even when it has long had nothing to do" {
   var tuner = Tuner.from_temperatures([1.0, 4.0, 64.0], first_round_steps: 1)
-  tuner.run_with_rung_energies((1 << 15) - 1, [0.0; 3])
+  run_with_equal_energies(edit tuner, (1 << 15) - 1)
   expect tuner.rounds_finished() == 15 and not tuner.is_frozen
 
-  tuner.run_with_rung_energies(1 << 15, [0.0, 0.0, F64.infinity()])
+  run_with_rung_energies(edit tuner, 1 << 15, [0.0, 0.0, F64.infinity()])
   expect tuner.temperatures() == [1.0, 16.0, 64.0]
 }
 
 test "a frozen ladder is still measured, and its copies still travel" {
   var tuner = Tuner.new(1.0, 16.0, 3)
   tuner.freeze()
-  tuner.run_with_rung_energies(48, [0.0; 3])
-  expect tuner.rounds_finished() == 2 and tuner.finished_round().round_trips == 16
+  run_with_equal_energies(edit tuner, 48)
+  expect tuner.rounds_finished() == 2 and last_round(tuner).round_trips == 16
 }
 
 test "a frozen ladder's round suggests what an unfrozen one would have moved to" {
   var tuner = Tuner.from_temperatures([1.0, 2.0, F64.infinity()])
   var frozen = copy tuner
   frozen.freeze()
-  tuner.run_with_rung_energies(16, [0.0, 1.0, 1e12])
-  frozen.run_with_rung_energies(16, [0.0, 1.0, 1e12])
-  expect frozen.finished_round().temperatures_for(3) == tuner.temperatures()
+  run_with_rung_energies(edit tuner, 16, [0.0, 1.0, 1e12])
+  run_with_rung_energies(edit frozen, 16, [0.0, 1.0, 1e12])
+  expect last_round(frozen).temperatures_for(3) == tuner.temperatures()
 }
 
 test "a round suggests temperatures for another number of copies" {
   var tuner = Tuner.from_temperatures([1.0, 4.0, 64.0])
-  tuner.run_with_rung_energies(16, [0.0, 0.0, F64.infinity()])
-  round = tuner.finished_round()
+  run_with_rung_energies(edit tuner, 16, [0.0, 0.0, F64.infinity()])
+  round = last_round(tuner)
   expect round.temperatures_for(3) == tuner.temperatures()
   expect round.temperatures_for(5).map(each => each.round_to(9)) == [1.0, 8.0, 16.0, 32.0, 64.0]
   expect round.temperatures_for(each(1, 0, -1)) fails :too_few_rungs
@@ -305,6 +294,6 @@ test "a round suggests temperatures for another number of copies" {
 
 test "a round won't suggest temperatures that can't be told apart" {
   var tuner = Tuner.from_temperatures([1.0, 1.0 + F64.epsilon()])
-  tuner.run_with_rung_energies(16, [0.0, 0.0])
-  expect tuner.finished_round().temperatures_for(3) fails :too_crowded
+  run_with_rung_energies(edit tuner, 16, [0.0, 0.0])
+  expect last_round(tuner).temperatures_for(3) fails :too_crowded
 }

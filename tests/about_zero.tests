@@ -2,10 +2,9 @@
 // local minima, so every gap between them rejects nearly everything, wherever the rungs are.
 
 import random { Rng }
-import tempering { Round, Tuner }
+import tempering { Tuner }
 import /demo/tours { Tour, Town }
-
-fn last_round(tuner: Tuner) -> Round { tuner.last_round else panic("no round has finished") }
+import ./helpers { last_round, run_rounds, step_with_rng }
 
 // This stands in for slow/about_zero.stet.
 test "a search for a short tour wastes few rungs on a coldest temperature of 1e-9" {
@@ -52,14 +51,13 @@ test "few rungs stay where no copy can move, from up to 30 powers of ten too col
   var tuner = Tuner.new(unit / F64(10).powi(too_cold), 10.0 * unit, copies)
   tuner = Tuner.from_temperatures(tuner.temperatures()[..copies - 1] + [hottest])
   var rng = random.new(seed), depths = List.filled_by(copies, _ => rng.normal())
-  while tuner.rounds_finished() < 8 {
+  _ = run_rounds(edit tuner, 8, (edit running) => {
     for copy_id, edit depth in depths {
-      try_leaving(edit depth, tuner.temperature_of(copy_id) / unit, edit rng)
+      try_leaving(edit depth, running.temperature_of(copy_id) / unit, edit rng)
     }
 
-    energies = depths.map(depth => (depth + F64(shift)) * unit)
-    _ = tuner.step(energies, List.filled_by(copies / 2, _ => rng.float()))
-  }
+    step_with_rng(edit running, depths.map(depth => (depth + F64(shift)) * unit), edit rng)
+  })
 
   expect tuner.temperatures().count(temperature => temperature < 0.001 * unit) <= copies / 3
 }

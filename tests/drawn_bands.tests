@@ -2,7 +2,7 @@
 // to give each gap its exact rate, so there's no noise, and a failure is never bad luck.
 
 import tempering { Round, Tuner }
-import ./landscapes { unevenness }
+import ./helpers { finish_round, unevenness }
 
 // The ladder spans twelve powers of ten. A little is rejected all through the coldest two, and the
 // rest in a band that's this many tenths of a power up, and this many times narrower than one.
@@ -38,13 +38,7 @@ fn run_round(band: Band?, edit tuner: Tuner) -> Round {
     by_rung.push(by_rung[gap] + rise_across(band, cold, hot))
   }
 
-  before = tuner.rounds_finished()
-  while tuner.rounds_finished() == before {
-    energies = List.filled_by(tuner.copies(), id => by_rung[tuner.rung_of(id)])
-    _ = tuner.step(energies, List.filled(tuner.draws_per_step(), 0.5))
-  }
-
-  tuner.last_round else panic("a round has just finished")
+  finish_round(edit tuner, by_rung)
 }
 
 test "the gap at a narrow band is closed, and stays closed" (band: Band, copies: Copies) {

@@ -3,7 +3,8 @@
 
 import random
 import tempering { Tuner }
-import ./landscapes { Landscape, Posterior, unevenness }
+import ./helpers { unevenness }
+import ./landscapes { Landscape, Posterior }
 
 test "a ladder from nearly zero that's frozen after ten rounds still has its round trips" {
   var rng = random.new(each(0..20)), tuner = Tuner.new(1e-9, 10.0, 9)

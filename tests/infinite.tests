@@ -87,7 +87,7 @@ fn Search.well_chosen_hottest(self) -> F64 { 10.0 * @coldest() * F64(100).powi(@
 // About as many copies as are worth running.
 fn Search.copies(self) -> Int { 4 + @width * (2 + @parameters) }
 
-fn Search.run(self, take start: Tuner, rounds: Int, seed: u32) -> Round {
+fn Search.tune(self, take start: Tuner, rounds: Int, seed: u32) -> Round {
   var tuner = start, rng = random.new(seed)
   posterior = Posterior {
     width: F64(10).powi(@width),
@@ -100,7 +100,7 @@ fn Search.run(self, take start: Tuner, rounds: Int, seed: u32) -> Round {
 }
 
 fn Search.worst_rate_in_round_6(self, hottest: F64, seed: u32) -> F64 {
-  worst_rate(@run(Tuner.new(@coldest(), hottest, @copies()), 6, seed))
+  worst_rate(@tune(Tuner.new(@coldest(), hottest, @copies()), 6, seed))
 }
 
 test "a ladder to infinity tunes as quickly as a finite one" (search: Search, seed: u32) {
@@ -112,9 +112,9 @@ test "a ladder to infinity tunes as quickly as a finite one" (search: Search, se
 // measures them as they are. With one parameter, the energies are so spread out that no one scale
 // fits them, and it takes some tuning to match a hottest temperature that was chosen by hand.
 fn Search.worst_suggested_rate(self, hottest: F64, seed: u32) -> F64 {
-  suggested = @run(Tuner.new(@coldest(), hottest, 2), 4, seed).temperatures_for(@copies())
+  suggested = @tune(Tuner.new(@coldest(), hottest, 2), 4, seed).temperatures_for(@copies())
   rounds = if @parameters == 1 { 3 } else { 1 }
-  worst_rate(@run(Tuner.from_temperatures(suggested, first_round_steps: 512), rounds, seed))
+  worst_rate(@tune(Tuner.from_temperatures(suggested, first_round_steps: 512), rounds, seed))
 }
 
 test "suggestions up to infinity are as good as finite ones" (search: Search, seed: u32) {

@@ -3,6 +3,7 @@
 
 import random { Rng }
 import tempering { Round, Tuner }
+import ./helpers { run_rounds, step_with_rng }
 
 pub type Landscape =
   // Energies are normal with this deviation. The best ladder has equal steps in 1 / temperature,
@@ -82,17 +83,8 @@ fn Landscape.sample(self, temperature: F64, edit rng: Rng) -> F64 {
 
 // Runs until that many more rounds have finished, and returns the last.
 pub fn Landscape.run(self, edit tuner: Tuner, rounds: Int, edit rng: Rng) -> Round {
-  goal = tuner.rounds_finished() + rounds
-  while tuner.rounds_finished() < goal {
-    energies = List.filled_by(tuner.copies(), id => @sample(tuner.temperature_of(id), edit rng))
-    _ = tuner.step(energies, List.filled_by(tuner.draws_per_step(), _ => rng.float()))
-  }
-
-  tuner.last_round else panic("a round has just finished")
-}
-
-// How much more the worst gap rejected than the best.
-pub fn unevenness(round: Round) -> F64 {
-  rates = round.rejection_rates.sorted()
-  rates[rates.size - 1] - rates[0]
+  run_rounds(edit tuner, rounds, (edit running) => {
+    energies = List.filled_by(running.copies(), id => @sample(running.temperature_of(id), edit rng))
+    step_with_rng(edit running, energies, edit rng)
+  })
 }

@@ -2,7 +2,8 @@
 
 import random
 import tempering { Tuner }
-import ./landscapes { Landscape, Posterior, unevenness }
+import ./helpers { unevenness }
+import ./landscapes { Landscape, Posterior }
 
 test "rounds of at most 256 steps even out a badly guessed ladder" {
   guess = [1.0, 1.1, 1.2, 1.3, 1.4, 1.5, 1.6, 100.0]

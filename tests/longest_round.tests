@@ -3,21 +3,20 @@
 import sim
 import tasks
 import tempering { LadderError, Round, Tuner }
+import ./helpers { last_round, run_with_equal_energies, run_with_rung_energies }
 
 // Takes steps in which all energies are equal. Returns the rounds that ended, each after the number
 // of the step that ended it.
-fn run(edit tuner: Tuner, steps: Int) -> List<(Int, Round)> {
+fn rounds_ended_in(edit tuner: Tuner, steps: Int) -> List<(Int, Round)> {
   var ended = List<(Int, Round)>()
   for _ in 0..steps {
     before = tuner.rounds_finished()
-    _ = tuner.step(List.filled(tuner.copies(), 0.0), List.filled(tuner.draws_per_step(), 0.5))
+    run_with_equal_energies(edit tuner, 1)
     if tuner.rounds_finished() > before { ended.push((tuner.steps, last_round(tuner))) }
   }
 
   ended
 }
-
-fn last_round(tuner: Tuner) -> Round { tuner.last_round else panic("no round has finished") }
 
 // Starts from 1, 4 and 16, in each of the two ways.
 fn each_tuner(longest_round_steps: Int) -> Tuner {
@@ -30,7 +29,7 @@ fn each_tuner(longest_round_steps: Int) -> Tuner {
 test "rounds double until they reach the longest, frozen or not" {
   var tuner = each_tuner(100)
   if each(false, true) { tuner.freeze() }
-  ended = run(edit tuner, 412)
+  ended = rounds_ended_in(edit tuner, 412)
   expect ended.map(((step, _)) => step) == [16, 48, 112, 212, 312, 412]
   expect ended.map(((_, round)) => round.number) == [1, 2, 3, 4, 5, 6]
   expect ended.map(((_, round)) => round.steps) == [16, 32, 64, 100, 100, 100]
@@ -45,18 +44,19 @@ test "rounds go on doubling with no longest round, or a distant one" {
     Tuner.new(1.0, 16.0, 3)
   }
 
-  expect run(edit tuner, 240).map(((step, _)) => step) == [16, 48, 112, 240]
+  expect rounds_ended_in(edit tuner, 240).map(((step, _)) => step) == [16, 48, 112, 240]
 }
 
 test "the first round is held to the longest too" {
   var tuner = each_tuner(10)
-  ended = run(edit tuner, 30)
+  ended = rounds_ended_in(edit tuner, 30)
   expect ended.map(((step, round)) => (step, round.round_trips)) == [(10, 3), (20, 5), (30, 5)]
 }
 
 test "with a longest round of 1, every step ends a round" {
   var tuner = each_tuner(1)
-  expect run(edit tuner, 100).map(((step, _)) => step) == List.filled_by(100, index => index + 1)
+  expect rounds_ended_in(edit tuner, 100).map(((step, _)) => step)
+    == List.filled_by(100, index => index + 1)
 }
 
 fn is_stopped(start: concurrent fn() -> Tuner fails LadderError) -> Bool {
@@ -75,9 +75,9 @@ test "a longest round of under 1 step panics, as such a first round does" {
 
 test "the longest round still applies after the number of copies changes" {
   var tuner = each_tuner(20)
-  expect run(edit tuner, 40).map(((step, _)) => step) == [16, 36]
+  expect rounds_ended_in(edit tuner, 40).map(((step, _)) => step) == [16, 36]
   _ = tuner.resize(2)
-  ended = run(edit tuner, 40)
+  ended = rounds_ended_in(edit tuner, 40)
   expect ended.map(((step, round)) => (step, round.number)) == [(60, 3), (80, 4)]
   expect ended.all(((_, round)) => round.steps == 20 and round.round_trips == 10)
 }
@@ -85,14 +85,12 @@ test "the longest round still applies after the number of copies changes" {
 test "a frozen tuner soon shows that a copy is stuck" {
   var tuner = Tuner.new(1.0, 2.0, 2, first_round_steps: 4, longest_round_steps: 4)
   tuner.freeze()
-  _ = run(edit tuner, 8)
+  run_with_equal_energies(edit tuner, 8)
   free = last_round(tuner)
   expect free.number == 2 and free.rejection_rates == [0.0] and free.round_trips == 2
   expect free.advice() == :about(2)
 
-  var energies = [0.0, 0.0]
-  energies[tuner.copy_at(1)] = F64.infinity()
-  for _ in 0..4 { _ = tuner.step(energies, [0.5]) }
+  run_with_rung_energies(edit tuner, 4, [0.0, F64.infinity()])
   stuck = last_round(tuner)
   expect stuck.number == 3 and stuck.rejection_rates == [1.0] and stuck.round_trips == 0
   expect stuck.advice() == :at_least(3) and tuner.temperatures() == [1.0, 2.0]
@@ -100,11 +98,9 @@ test "a frozen tuner soon shows that a copy is stuck" {
 
 test "a round that's held to the longest suggests a ladder, and moves to it unless it's frozen" {
   var tuner = Tuner.from_temperatures([1.0, 4.0, 64.0], longest_round_steps: 20)
-  _ = run(edit tuner, 56)
+  run_with_equal_energies(edit tuner, 56)
   if each(false, true) { tuner.freeze() }
-  var energies = [0.0; 3]
-  energies[tuner.copy_at(2)] = F64.infinity()
-  for _ in 0..20 { _ = tuner.step(energies, [0.5]) }
+  run_with_rung_energies(edit tuner, 20, [0.0, 0.0, F64.infinity()])
   expect last_round(tuner).temperatures_for(3) == [1.0, 16.0, 64.0]
   expect tuner.temperatures() == [1.0, if tuner.is_frozen { 4.0 } else { 16.0 }, 64.0]
 }

@@ -3,6 +3,7 @@
 
 import random
 import tempering { Origin, Swap, Tuner }
+import ./helpers { last_round, step_with_halves }
 
 type Model {
   holders: List<Size>,
@@ -147,7 +148,7 @@ test "the tuner agrees with the model as the number of copies changes" (
   var round_start = 0, trips_before_round = 0, rounds_finished = 0
   for step in 1..=200 {
     while rounds_finished > 0 and rng.chance(0.05) {
-      round = copy tuner.last_round else panic("a round should have finished")
+      round = last_round(tuner)
       (m, n) = (tuner.copies(), 2 + rng.below(13))
       expect tuner.resize(n) == if n > m { model.grow(n) } else { model.shrink(n) }
       expect tuner.temperatures() == round.temperatures_for(n) and tuner.last_round == round
@@ -176,7 +177,7 @@ test "the tuner agrees with the model as the number of copies changes" (
     }
 
     rounds_finished += 1
-    round = tuner.last_round else panic("a round should have finished")
+    round = last_round(tuner)
     expect round.number == rounds_finished and round.steps == recent.size
     expect round.round_trips == model.round_trips() - trips_before_round
     for gap, rate in round.rejection_rates {
@@ -264,7 +265,7 @@ test "no change in the number of copies can break the ladder" (requests: List<Re
       :report(energies) => {
         // The tuner refuses a NaN, which the test above covers.
         reported = energies[..tuner.copies()].map(each => if each.is_nan() { 0.0 } else { each })
-        _ = tuner.step(reported, List.filled(tuner.draws_per_step(), 0.5))
+        step_with_halves(edit tuner, reported)
       }
     }
 

@@ -3,7 +3,8 @@
 
 import random
 import tempering { Round, Tuner }
-import ./landscapes { Landscape, unevenness }
+import ./helpers { unevenness }
+import ./landscapes { Landscape }
 
 const penalty_search = Landscape.constrained(1e9)
 

@@ -2,33 +2,27 @@
 // is 0.5, so a failure is never bad luck.
 
 import tempering { Round, Tuner }
-import ./landscapes { unevenness }
+import ./helpers { finish_round, run_rounds, step_with_halves, unevenness }
 
 const infinity = F64.infinity()
 
 // Runs this many rounds, and returns the last. Each copy's energy comes from its number and its
 // temperature.
-fn run(edit tuner: Tuner, rounds: Int, energy: fn(Int, F64) -> F64) -> Round {
-  goal = tuner.rounds_finished() + rounds
-  draws = List.filled(tuner.draws_per_step(), 0.5)
-  while tuner.rounds_finished() < goal {
-    _ = tuner.step(
-      List.filled_by(tuner.copies(), id => energy(id, tuner.temperature_of(id))),
-      draws,
-    )
-  }
-
-  tuner.last_round else panic("a round has just finished")
+fn run_with_copy_energies(edit tuner: Tuner, rounds: Int, energy: fn(Int, F64) -> F64) -> Round {
+  run_rounds(edit tuner, rounds, (edit running) => {
+    energies = List.filled_by(running.copies(), id => energy(id, running.temperature_of(id)))
+    step_with_halves(edit running, energies)
+  })
 }
 
 fn run_stuck(edit tuner: Tuner, rounds: Int, first_stuck_copy: Int) {
-  _ = run(edit tuner, rounds, (id, temperature) => {
+  _ = run_with_copy_energies(edit tuner, rounds, (id, temperature) => {
     if id >= first_stuck_copy { infinity } else { temperature }
   })
 }
 
 fn run_freed(edit tuner: Tuner, rounds: Int) -> Round {
-  run(edit tuner, rounds, (_, temperature) => temperature)
+  run_with_copy_energies(edit tuner, rounds, (_, temperature) => temperature)
 }
 
 fn is_good(round: Round) -> Bool {
@@ -120,7 +114,7 @@ fn Spell.energy(self, copy_id: Int, temperature: F64) -> F64 {
 // Runs a round in which a gap's chance of a swap is the ratio of its temperatures to the power of
 // `steepness`. Those above `busy_up_to` are all alike, but the top gap rejects `top_rate` or more.
 fn run_smooth(edit tuner: Tuner, steepness: F64, busy_up_to: F64, top_rate: F64 = 0.0) -> Round {
-  rungs = copy tuner.temperatures()
+  rungs = tuner.temperatures()
   var energies: List<F64> = [0.0]
   for gap in 0..rungs.size - 1 {
     (cold, hot) = (rungs[gap], rungs[gap + 1])
@@ -129,11 +123,7 @@ fn run_smooth(edit tuner: Tuner, steepness: F64, busy_up_to: F64, top_rate: F64 
     energies.push(energies[gap] + barrier * cold / (1.0 - cold / hot))
   }
 
-  run(
-    edit tuner,
-    1,
-    (_, temperature) => energies[rungs.partition_point(rung => rung < temperature)],
-  )
+  finish_round(edit tuner, energies)
 }
 
 // With too few copies, a narrow band that has gone can take over a hundred rounds to rule out.
@@ -156,7 +146,11 @@ test "no spell stops a resize, or stops a healthy ladder from evening out" (
   var tuner =
     Tuner.new(1.0, if is_infinite { infinity } else { 100.0 }, copies, longest_round_steps: 4)
   for spell in spells {
-    _ = run(edit tuner, spell.rounds, (id, temperature) => spell.energy(id, temperature))
+    _ = run_with_copy_energies(
+      edit tuner,
+      spell.rounds,
+      (id, temperature) => spell.energy(id, temperature),
+    )
     expect tuner.resize(spell.copies_after) succeeds
   }
 
@@ -175,7 +169,7 @@ test "three copies even out after any round of any trouble" (
   var tuner = Tuner.new(1.0, 100.0, copies, longest_round_steps: 4)
   spell = Spell { trouble, penalty, rounds: 60, copies_after: 3 }
   for _ in 0..spell.rounds {
-    _ = run(edit tuner, 1, (id, temperature) => spell.energy(id, temperature))
+    _ = run_with_copy_energies(edit tuner, 1, (id, temperature) => spell.energy(id, temperature))
     var freed = copy tuner
     _ = freed.resize(spell.copies_after)
     expect evens_out(edit freed, steepness: 1.0)

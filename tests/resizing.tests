@@ -1,22 +1,14 @@
 // Changing the number of copies while tuning, on reports whose every answer is known.
 
-import tempering { Origin, ResizeError, Round, Tuner }
-
-// Takes steps in which all energies are equal, so that each gap swaps on its turn.
-fn run(edit tuner: Tuner, steps: Int) {
-  for _ in 0..steps {
-    _ = tuner.step(List.filled(tuner.copies(), 0.0), List.filled(tuner.draws_per_step(), 0.5))
-  }
+import tempering { ResizeError, Tuner }
+import ./helpers {
+  continues, holders, last_round, new_from, run_with_equal_energies, run_with_rung_energies,
 }
 
 fn after_steps(temperatures: [F64], steps: Int, first_round_steps: Int = 16) -> Tuner {
   var tuner = Tuner.from_temperatures(temperatures, first_round_steps)
-  run(edit tuner, steps)
+  run_with_equal_energies(edit tuner, steps)
   tuner
-}
-
-fn holders(tuner: Tuner) -> List<Size> {
-  List.filled_by(tuner.copies(), rung => tuner.copy_at(rung))
 }
 
 fn counts(tuner: Tuner) -> List<Size> {
@@ -24,12 +16,6 @@ fn counts(tuner: Tuner) -> List<Size> {
 }
 
 fn rounded_ladder(tuner: Tuner) -> List<F64> { tuner.temperatures().map(each => each.round_to(9)) }
-
-fn last_round(tuner: Tuner) -> Round { tuner.last_round else panic("no round has finished") }
-
-fn continues(old_copy: Size) -> Origin { Origin { old_copy, is_new: false } }
-
-fn new_from(old_copy: Size) -> Origin { Origin { old_copy, is_new: true } }
 
 test "growing puts new copies between the old ones, and the turns carry on" {
   var tuner = after_steps([1.0, 4.0, 16.0], steps: 1, first_round_steps: 1)
@@ -68,9 +54,9 @@ test "a retired copy's trips stay in the total, and the round under way starts a
   expect tuner.resize(2) == [continues(0), continues(1)]
   expect counts(tuner) == [4, 3] and tuner.retired_round_trips() == 4 and tuner.round_trips() == 11
 
-  run(edit tuner, 31)
+  run_with_equal_energies(edit tuner, 31)
   expect tuner.rounds_finished() == 1
-  run(edit tuner, 1)
+  run_with_equal_energies(edit tuner, 1)
   round = last_round(tuner)
   expect tuner.steps == 58 and round.number == 2 and round.steps == 32 and round.round_trips == 16
   expect counts(tuner) == [12, 11] and tuner.round_trips() == 27
@@ -82,9 +68,9 @@ test "asking for the number that's running changes nothing, not even the round u
   expect tuner.resize(3) == [continues(0), continues(1), continues(2)]
   expect tuner == before
 
-  run(edit tuner, 21)
+  run_with_equal_energies(edit tuner, 21)
   expect tuner.rounds_finished() == 1
-  run(edit tuner, 1)
+  run_with_equal_energies(edit tuner, 1)
   expect tuner.steps == 48 and tuner.rounds_finished() == 2
 }
 
@@ -94,13 +80,13 @@ test "a copy that continues finishes its trip, and a new one has none to finish"
   expect tuner.resize(3) == [continues(0), continues(1), new_from(0)]
   expect holders(tuner) == [0, 2, 1]
 
-  run(edit tuner, 4)
+  run_with_equal_energies(edit tuner, 4)
   expect holders(tuner) == [1, 0, 2] and counts(tuner) == [1, 1, 0]
 }
 
 test "a ladder of many thousands of rungs grows and shrinks too" {
   var tuner = Tuner.new(1.0, 100.0, 100_001, first_round_steps: 1)
-  run(edit tuner, 1)
+  run_with_equal_energies(edit tuner, 1)
   before = holders(tuner)
   expect tuner.resize(200_001).count(origin => origin.is_new) == 100_000
   for rung, copy_id in before { expect tuner.copy_at(2 * rung) == copy_id }
@@ -109,24 +95,15 @@ test "a ladder of many thousands of rungs grows and shrinks too" {
   expect holders(tuner) == before
 }
 
-// Takes steps in which the hottest copy's energy is this far above all the others.
-fn run_with_top_rise(edit tuner: Tuner, steps: Int, rise: F64) {
-  for _ in 0..steps {
-    var energies = List.filled(tuner.copies(), 0.0)
-    energies[tuner.copy_at(tuner.copies() - 1)] = rise
-    _ = tuner.step(energies, List.filled(tuner.draws_per_step(), 0.5))
-  }
-}
-
 test "a round that starts again forgets the rejections and the scale that it had measured" {
   var tuner = after_steps([1.0, 2.0, F64.infinity()], steps: 2, first_round_steps: 2)
   var undisturbed = copy tuner
-  run_with_top_rise(edit tuner, steps: 3, rise: 1e3)
+  run_with_rung_energies(edit tuner, 3, [0.0, 0.0, 1e3])
   _ = tuner.resize(4)
   _ = undisturbed.resize(4)
 
-  run_with_top_rise(edit tuner, steps: 4, rise: 1e12)
-  run_with_top_rise(edit undisturbed, steps: 4, rise: 1e12)
+  run_with_rung_energies(edit tuner, 4, [0.0, 0.0, 0.0, 1e12])
+  run_with_rung_energies(edit undisturbed, 4, [0.0, 0.0, 0.0, 1e12])
   expect last_round(tuner).rejection_rates == [0.0, 0.0, 1.0]
   expect tuner.temperatures() == undisturbed.temperatures()
 }
@@ -162,7 +139,7 @@ test "a request for rungs that can't be told apart is refused" {
 
 test "a request for more copies than there are floats is refused at once" {
   var tuner = Tuner.new(1.0, each(16.0, 1e300, F64.infinity()), 3)
-  run_with_top_rise(edit tuner, steps: 16, rise: each(0.0, 1e9))
+  run_with_rung_energies(edit tuner, 16, [0.0, 0.0, each(0.0, 1e9)])
   expect_refusal(tuner, each(1 << 60, Int.max_value()), :too_crowded)
 }
 

@@ -3,6 +3,7 @@
 
 import random { Rng }
 import tempering { Tuner }
+import ./helpers { step_with_rng }
 
 // The ladder that a round ran on, and the energy on each rung at each of its steps.
 data Record { temperatures: List<F64>, steps: List<List<F64>> = [] }
@@ -79,7 +80,7 @@ fn record_round(edit tuner: Tuner, steps: Int, edit rng: Rng) -> Record {
     // These differ so widely in size that some rises are nearly always accepted, and some never.
     energies = List.filled_by(copies, _ => F64(10).pow(8.0 * rng.float() - 2.0))
     record.steps.push(List.filled_by(copies, rung => energies[tuner.copy_at(rung)]))
-    _ = tuner.step(energies, List.filled_by(copies / 2, _ => rng.float()))
+    step_with_rng(edit tuner, energies, edit rng)
   }
 
   record

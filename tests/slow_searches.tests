@@ -4,7 +4,8 @@
 
 import random { Rng }
 import tempering { Round, Tuner }
-import ./landscapes { Landscape, Posterior, unevenness }
+import ./helpers { run_rounds, step_with_rng, unevenness }
+import ./landscapes { Landscape, Posterior }
 
 const infinity = F64.infinity()
 const prior_width = 100.0
@@ -50,18 +51,15 @@ fn Search.new(problem: Problem, take tuner: Tuner, start: F64, seed: u32) -> Sea
   Search { problem, states: List.filled(tuner.copies(), start), tuner, rng: random.new(seed) }
 }
 
-fn Search.step(edit self) {
-  for copy_id, edit x in @states {
-    x = @problem.moved(x, @tuner.temperature_of(copy_id), edit @rng)
-  }
-
-  draws = List.filled_by(@tuner.draws_per_step(), _ => @rng.float())
-  _ = @tuner.step(@states.map(x => @problem.energy(x)), draws)
+fn Problem.step(self, edit tuner: Tuner, edit states: List<F64>, edit rng: Rng) {
+  for copy_id, edit x in states { x = @moved(x, tuner.temperature_of(copy_id), edit rng) }
+  step_with_rng(edit tuner, states.map(x => @energy(x)), edit rng)
 }
 
 fn Search.run_through_round(edit self, number: Int) -> Round {
-  while @tuner.rounds_finished() < number { @step() }
-  @tuner.last_round else panic("a round has just finished")
+  run_rounds(edit @tuner, number - @tuner.rounds_finished(), (edit running) => {
+    @problem.step(edit running, edit @states, edit @rng)
+  })
 }
 
 // The largest ratio between a finite rung and the one that tuning finds from independent samples.
@@ -118,7 +116,7 @@ fn Search.sample_left_shares(edit self, steps: Int) -> List<F64> {
   @tuner.freeze()
   var visits = List.filled(@states.size, 0)
   for _ in 0..steps {
-    @step()
+    @problem.step(edit @tuner, edit @states, edit @rng)
     for copy_id, x in @states {
       if x < 0.0 { visits[@tuner.rung_of(copy_id)] += 1 }
     }

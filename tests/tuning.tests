@@ -3,7 +3,8 @@
 
 import random
 import tempering { Tuner }
-import ./landscapes { Landscape, unevenness }
+import ./helpers { last_round, unevenness }
+import ./landscapes { Landscape }
 
 test "tuning finds the ladder that theory predicts" {
   var rng = random.new(each(1, 2, 3)), tuner = Tuner.new(0.1, each(100.0, F64.infinity()), 11)
@@ -53,7 +54,7 @@ test "a ladder that has crowded up against a forbidden copy spreads out once tha
     _ = tuner.step(energies, [0.5; 24])
   }
 
-  stuck = tuner.last_round else panic("twelve rounds have finished")
+  stuck = last_round(tuner)
   expect stuck.temperatures_for(48)[46] == F64(100).nextafter(0.0)
 
   var rng = random.new(1)
