@@ -2,31 +2,19 @@
 // It takes a few minutes, so tests/about_zero.tests has a smaller search for every day. Build it
 // with `stet build slow/about_zero.stet -o tmp/about_zero`, and run `tmp/about_zero`.
 
-import random
 import tempering { Round, Tuner }
-import /demo/tours { Tour, Town }
+import /demo/tours { Search }
 
 // Tunes on 100 towns, and returns round 12.
 fn tune(coldest: F64, copies: Int, seed: Int, follows_advice: Bool = false) -> Round {
-  var rng = random.new(seed), tuner = Tuner.new(coldest, 100.0, copies)
-  towns = List.filled_by(100, _ => Town { x: rng.float(), y: rng.float() })
-  var tours = List.filled(copies, Tour { towns })
-  loop {
-    for copy_id, edit tour in tours {
-      for _ in 0..200 { tour.try_move(tuner.temperature_of(copy_id), edit rng) }
-    }
-
-    before = tuner.rounds_finished()
-    draws = List.filled_by(tuner.draws_per_step(), _ => rng.float())
-    _ = tuner.step(tours.map(tour => tour.length()), draws)
-    if tuner.rounds_finished() == before { continue }
-
-    round = copy tuner.last_round else panic("a round has just finished")
-    if round.number == 12 { return round }
-    if follows_advice {
-      tours = tuner.resize(round.advice().copies()).map(origin => tours[origin.old_copy])
-    }
+  tuner = Tuner.new(coldest, 100.0, copies)
+  var search = Search.new(tuner, town_count: 100, moves_per_step: 200, seed)
+  for number in 1..12 {
+    round = search.run_through_round(number)
+    if follows_advice { search.resize(round.advice().copies()) }
   }
+
+  search.run_through_round(12)
 }
 
 // Prints how the round went, and returns whether it's within these limits.
