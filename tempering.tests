@@ -240,7 +240,7 @@ test "rises that the top gap would accept don't drag its scale down" {
   expect tuner.temperatures()[1].is_near((2e12 * F64(1).exp()).sqrt(), 1e-2)
 }
 
-test "rungs that have no room to move stay put, and move again once they do" {
+test "rungs stay on neighboring floats while the rejections are there, and then move on" {
   crowded = [1.0, 1.0 + F64.epsilon(), 4.0]
   var tuner = Tuner.from_temperatures(crowded, first_round_steps: 1)
   run_with_rung_energies(edit tuner, 1, [0.0, F64.infinity(), 0.0])

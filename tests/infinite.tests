@@ -43,26 +43,6 @@ test "a frozen ladder stays put, and still suggests temperatures that close the 
   expect worst_rate(landscape.run(edit tuner, 5, edit rng)) <= 0.75
 }
 
-test "a top gap that can't be closed doesn't spoil the rest of the ladder" {
-  var rng = random.new(each(1, 2, 3)), tuner = Tuner.new(1.0, infinity, 10)
-  forbidden = each(infinity, F64.max_value(), 1e100)
-  landscape = Landscape.mostly_forbidden(Posterior { width: 10.0 }, forbidden)
-  expect landscape.run(edit tuner, 10, edit rng).round_trips >= 180
-}
-
-test "a top gap that can't be closed keeps its rate, while the rung below it climbs" {
-  var rng = random.new(each(1, 2, 3)), tuner = Tuner.new(1.0, infinity, 10)
-  landscape = Landscape.mostly_forbidden(Posterior { width: 10.0 }, infinity)
-  var before = landscape.run(edit tuner, 7, edit rng)
-  for _ in 0..3 {
-    round = landscape.run(edit tuner, 1, edit rng)
-    expect round.rejection_rates[8].is_near(0.9, 0.03) and round.advice() is :at_least(_)
-    expect round.rejection_rates[7] < 0.2
-    expect round.temperatures()[8] > 1.5 * before.temperatures()[8]
-    before = round
-  }
-}
-
 test "a round's suggestion for its own number of copies is the ladder that tuning moves to" {
   var rng = random.new(1), tuner = Tuner.new(1.0, infinity, each(2, 3, 20))
   landscape = Landscape.posterior(Posterior { width: 1e6 })

@@ -3,7 +3,7 @@
 
 import random { Rng }
 import tempering { Round, Tuner }
-import ./helpers { run_rounds, step_with_rng }
+import ./helpers { finish_round, run_rounds, step_with_rng }
 
 pub type Landscape =
   // Energies are normal with this deviation. The best ladder has equal steps in 1 / temperature,
@@ -87,4 +87,24 @@ pub fn Landscape.run(self, edit tuner: Tuner, rounds: Int, edit rng: Rng) -> Rou
     energies = List.filled_by(running.copies(), id => @sample(running.temperature_of(id), edit rng))
     step_with_rng(edit running, energies, edit rng)
   })
+}
+
+// Runs a round in which a gap's chance of a swap is the ratio of its temperatures to the power of
+// `steepness`. Those above `busy_up_to` are all alike, but the top gap rejects `top_rate` or more.
+pub fn run_smooth(
+  edit tuner: Tuner,
+  steepness: F64,
+  busy_up_to: F64,
+  top_rate: F64 = 0.0,
+) -> Round {
+  rungs = tuner.temperatures()
+  var energies: List<F64> = [0.0]
+  for gap in 0..rungs.size - 1 {
+    (cold, hot) = (rungs[gap], rungs[gap + 1])
+    var barrier = steepness * (min(hot, busy_up_to) / min(cold, busy_up_to)).ln()
+    if gap == rungs.size - 2 { barrier -= (1.0 - top_rate).ln() }
+    energies.push(energies[gap] + barrier * cold / (1.0 - cold / hot))
+  }
+
+  finish_round(edit tuner, energies)
 }

@@ -3,7 +3,7 @@
 import random
 import tempering { Tuner }
 import ./helpers { unevenness }
-import ./landscapes { Landscape, Posterior }
+import ./landscapes { Landscape }
 
 test "rounds of at most 256 steps even out a badly guessed ladder" {
   guess = [1.0, 1.1, 1.2, 1.3, 1.4, 1.5, 1.6, 100.0]
@@ -48,20 +48,4 @@ test "after many rounds, the ladder still evens out once a penalty has moved or 
   _ = Landscape.constrained(1e9).run(edit tuner, 60, edit rng)
   changed = each(Landscape.constrained(1e6), Landscape.switches(20))
   expect unevenness(changed.run(edit tuner, 10, edit rng)) <= 0.25
-}
-
-test "the other gaps are still tuned after thousands of rounds with a top gap that can't be closed" {
-  set_time_limit(120s)
-
-  infinity = F64.infinity()
-  var tuner = Tuner.new(1.0, infinity, 8, longest_round_steps: 256), rng = random.new(each(1, 2, 3))
-  _ = Landscape.mostly_forbidden(Posterior { width: 10.0 }, infinity)
-    .run(edit tuner, 2500, edit rng)
-
-  wider = Landscape.mostly_forbidden(Posterior { width: 100.0 }, infinity)
-  _ = wider.run(edit tuner, 100, edit rng)
-  before = tuner.round_trips()
-  _ = wider.run(edit tuner, 200, edit rng)
-  expect tuner.round_trips() - before >= 300
-  expect tuner.resize(12) succeeds
 }

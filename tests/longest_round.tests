@@ -82,20 +82,6 @@ test "the longest round still applies after the number of copies changes" {
   expect ended.all(((_, round)) => round.steps == 20 and round.round_trips == 10)
 }
 
-test "a frozen tuner soon shows that a copy is stuck" {
-  var tuner = Tuner.new(1.0, 2.0, 2, first_round_steps: 4, longest_round_steps: 4)
-  tuner.freeze()
-  run_with_equal_energies(edit tuner, 8)
-  free = last_round(tuner)
-  expect free.number == 2 and free.rejection_rates == [0.0] and free.round_trips == 2
-  expect free.advice() == :about(2)
-
-  run_with_rung_energies(edit tuner, 4, [0.0, F64.infinity()])
-  stuck = last_round(tuner)
-  expect stuck.number == 3 and stuck.rejection_rates == [1.0] and stuck.round_trips == 0
-  expect stuck.advice() == :at_least(3) and tuner.temperatures() == [1.0, 2.0]
-}
-
 test "a round that's held to the longest suggests a ladder, and moves to it unless it's frozen" {
   var tuner = Tuner.from_temperatures([1.0, 4.0, 64.0], longest_round_steps: 20)
   run_with_equal_energies(edit tuner, 56)
@@ -103,25 +89,4 @@ test "a round that's held to the longest suggests a ladder, and moves to it unle
   run_with_rung_energies(edit tuner, 20, [0.0, 0.0, F64.infinity()])
   expect last_round(tuner).temperatures_for(3) == [1.0, 16.0, 64.0]
   expect tuner.temperatures() == [1.0, if tuner.is_frozen { 4.0 } else { 16.0 }, 64.0]
-}
-
-test "a ladder that ran out of room under a stuck copy spreads out once that's freed" {
-  // The upper rungs crowd against a finite end, or climb to the largest float.
-  var tuner = Tuner.new(1.0, each(100.0, F64.infinity()), 8, longest_round_steps: 1)
-  for _ in 0..2000 {
-    var energies = [0.0; 8]
-    energies[7] = F64.infinity()
-    _ = tuner.step(energies, [0.5; 4])
-  }
-
-  suggested = last_round(tuner).temperatures_for(8)
-  expect suggested[6] == suggested[7].nextafter(0.0)
-
-  // Now each gap rejects by how much of the range from 1 to 10 it covers.
-  for _ in 0..20 {
-    energies = List.filled_by(8, id => min(tuner.temperature_of(id), 10.0))
-    _ = tuner.step(energies, [0.5; 4])
-  }
-
-  expect last_round(tuner).rejection_rates.all(rate => rate < 0.25)
 }

@@ -143,24 +143,11 @@ test "a request for more copies than there are floats is refused at once" {
   expect_refusal(tuner, each(1 << 60, Int.max_value()), :too_crowded)
 }
 
-test "the number that's running is accepted even if the rejections are where there's no room" {
+test "the number that's running is accepted even if only a gap one float wide rejects" {
   var tuner = Tuner.from_temperatures([1.0, 1.0 + F64.epsilon(), 4.0], first_round_steps: 1)
   _ = tuner.step([0.0, F64.infinity(), 0.0], [0.5])
   before = tuner
   expect tuner.resize(3) == [continues(0), continues(1), continues(2)] and tuner == before
-}
-
-test "asking for the number that's running after every round changes nothing under a stuck copy" {
-  var asking = Tuner.new(1.0, 100.0, 8, longest_round_steps: 256)
-  var silent = copy asking
-  while asking.rounds_finished() < 200 {
-    energies = List.filled_by(7, id => asking.temperature_of(id)) + [F64.infinity()]
-    before = asking.rounds_finished()
-    expect asking.step(energies, [0.5; 4]) == silent.step(energies, [0.5; 4])
-    if asking.rounds_finished() > before {
-      expect asking.resize(8) == List.filled_by(8, id => continues(Size(id))) and asking == silent
-    }
-  }
 }
 
 test "a refusal says why" {

@@ -11,9 +11,9 @@ const infinity = F64.infinity()
 const prior_width = 100.0
 
 // Ten times the scale of the prior's energies, as a user who knew that scale would choose.
-const finite_hottest = 1e5
+pub const finite_hottest = 1e5
 
-type Problem =
+pub type Problem =
   // The same as `Posterior { width: prior_width, parameters: 1 }`.
   | posterior
   // Two wells, at -1 and 1, with a barrier between them. The left one is a little higher.
@@ -45,9 +45,9 @@ fn Problem.moved(self, x: F64, temperature: F64, edit rng: Rng) -> F64 {
   if rng.float() < gain.exp() { proposal } else { x }
 }
 
-type Search { problem: Problem, tuner: Tuner, states: List<F64>, rng: Rng }
+pub type Search { problem: Problem, tuner: Tuner, pub states: List<F64>, rng: Rng }
 
-fn Search.new(problem: Problem, take tuner: Tuner, start: F64, seed: u32) -> Search {
+pub fn Search.new(problem: Problem, take tuner: Tuner, start: F64, seed: u32) -> Search {
   Search { problem, states: List.filled(tuner.copies(), start), tuner, rng: random.new(seed) }
 }
 
@@ -56,14 +56,14 @@ fn Problem.step(self, edit tuner: Tuner, edit states: List<F64>, edit rng: Rng) 
   step_with_rng(edit tuner, states.map(x => @energy(x)), edit rng)
 }
 
-fn Search.run_through_round(edit self, number: Int) -> Round {
+pub fn Search.run_through_round(edit self, number: Int) -> Round {
   run_rounds(edit @tuner, number - @tuner.rounds_finished(), (edit running) => {
     @problem.step(edit running, edit @states, edit @rng)
   })
 }
 
 // The largest ratio between a finite rung and the one that tuning finds from independent samples.
-fn Search.distance_from_best_ladder(self) -> F64 {
+pub fn Search.distance_from_best_ladder(self) -> F64 {
   temperatures = @tuner.temperatures()
   var best = Tuner.new(1.0, temperatures[temperatures.size - 1], temperatures.size)
   var rng = random.new(1), worst = 1.0
@@ -87,19 +87,6 @@ test "a slow search ends up on the same ladder as a fast one, from a good start 
 
   // The rates add up to nearly 2.75, which is the line between two counts.
   expect round.advice() is :about(6 | 7)
-}
-
-test "the ladder recovers once a copy that was stuck for many rounds gets free" {
-  tuner = Tuner.new(1.0, each(finite_hottest, infinity), 8)
-  var search = Search.new(:posterior_with_trap, tuner, start: 0.0, seed: each(1, 2))
-  search.states[0] = 1e6
-  stuck = search.run_through_round(8)
-  expect stuck.rejection_rates[6] == 1.0 and stuck.round_trips == 0
-
-  search.states[0] = 0.0
-  round = search.run_through_round(12)
-  expect unevenness(round) < 0.12
-  expect search.distance_from_best_ladder() < 1.4
 }
 
 // The exact share of a temperature's samples that are in the left well.

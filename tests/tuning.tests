@@ -3,7 +3,6 @@
 
 import random
 import tempering { Tuner }
-import ./helpers { last_round, unevenness }
 import ./landscapes { Landscape }
 
 test "tuning finds the ladder that theory predicts" {
@@ -44,22 +43,6 @@ test "three times the advised copies close the gap at a very sharp phase change"
   var rng = random.new(each(1, 2, 3)), tuner = Tuner.new(0.6, 20.0, 24)
   last = Landscape.melting(10_000.0).run(edit tuner, 10, edit rng)
   expect last.round_trips > 600 and last.advice() is :about(8)
-}
-
-test "a ladder that has crowded up against a forbidden copy spreads out once that's freed" {
-  var tuner = Tuner.new(1.0, 100.0, 48, first_round_steps: 1)
-  while tuner.rounds_finished() < 12 {
-    var energies = List.filled_by(48, id => 0.3 * tuner.temperature_of(id))
-    energies[47] = F64.infinity()
-    _ = tuner.step(energies, [0.5; 24])
-  }
-
-  stuck = last_round(tuner)
-  expect stuck.temperatures_for(48)[46] == F64(100).nextafter(0.0)
-
-  var rng = random.new(1)
-  freed = Landscape.normal(5.0).run(edit tuner, 3, edit rng)
-  expect unevenness(freed) < 0.05
 }
 
 test "following the advice settles on the same count, from too few copies or too many" {

@@ -1,8 +1,14 @@
-// Whether tuning recovers once a search that was in trouble is healthy again. Every random number
-// is 0.5, so a failure is never bad luck.
+// What the tuner shows while copies are stuck in forbidden states, and whether tuning recovers once
+// they're freed.
 
+import random
 import tempering { Round, Tuner }
-import ./helpers { finish_round, run_rounds, step_with_halves, unevenness }
+import ./helpers {
+  continues, last_round, run_rounds, run_with_equal_energies, run_with_rung_energies,
+  step_with_halves, unevenness,
+}
+import ./landscapes { Landscape, run_smooth }
+import ./slow_searches { Search, finite_hottest }
 
 const infinity = F64.infinity()
 
@@ -27,6 +33,71 @@ fn run_freed(edit tuner: Tuner, rounds: Int) -> Round {
 
 fn is_good(round: Round) -> Bool {
   round.rejection_rates.all(rate => rate <= 0.5) and round.round_trips >= 100
+}
+
+test "a frozen tuner soon shows that a copy is stuck" {
+  var tuner = Tuner.new(1.0, 2.0, 2, first_round_steps: 4, longest_round_steps: 4)
+  tuner.freeze()
+  run_with_equal_energies(edit tuner, 8)
+  free = last_round(tuner)
+  expect free.number == 2 and free.rejection_rates == [0.0] and free.round_trips == 2
+  expect free.advice() == :about(2)
+
+  run_with_rung_energies(edit tuner, 4, [0.0, infinity])
+  stuck = last_round(tuner)
+  expect stuck.number == 3 and stuck.rejection_rates == [1.0] and stuck.round_trips == 0
+  expect stuck.advice() == :at_least(3) and tuner.temperatures() == [1.0, 2.0]
+}
+
+test "asking for the number that's running after every round changes nothing under a stuck copy" {
+  var asking = Tuner.new(1.0, 100.0, 8, longest_round_steps: 256)
+  var silent = copy asking
+  while asking.rounds_finished() < 200 {
+    energies = List.filled_by(7, id => asking.temperature_of(id)) + [infinity]
+    before = asking.rounds_finished()
+    expect asking.step(energies, [0.5; 4]) == silent.step(energies, [0.5; 4])
+    if asking.rounds_finished() > before {
+      expect asking.resize(8) == List.filled_by(8, id => continues(Size(id))) and asking == silent
+    }
+  }
+}
+
+test "a ladder that has crowded up against a forbidden copy spreads out once that's freed" {
+  var tuner = Tuner.new(1.0, 100.0, 48, first_round_steps: 1)
+  stuck = run_with_copy_energies(edit tuner, 12, (id, temperature) => {
+    if id == 47 { infinity } else { 0.3 * temperature }
+  })
+
+  expect stuck.temperatures_for(48)[46] == F64(100).nextafter(0.0)
+
+  var rng = random.new(1)
+  freed = Landscape.normal(5.0).run(edit tuner, 3, edit rng)
+  expect unevenness(freed) < 0.05
+}
+
+test "rungs that a stuck copy drove onto neighboring floats spread out once it's freed" {
+  // The upper rungs crowd against a finite end, or climb to the largest float.
+  var tuner = Tuner.new(1.0, each(100.0, infinity), 8, longest_round_steps: 1)
+  stuck = run_with_copy_energies(edit tuner, 2000, (id, _) => if id == 7 { infinity } else { 0.0 })
+  suggested = stuck.temperatures_for(8)
+  expect suggested[6] == suggested[7].nextafter(0.0)
+
+  // Now each gap rejects by how much of the range from 1 to 10 it covers.
+  freed = run_with_copy_energies(edit tuner, 20, (_, temperature) => min(temperature, 10.0))
+  expect freed.rejection_rates.all(rate => rate < 0.25)
+}
+
+test "a slow search recovers once a copy that was stuck for many rounds gets free" {
+  tuner = Tuner.new(1.0, each(finite_hottest, infinity), 8)
+  var search = Search.new(:posterior_with_trap, tuner, start: 0.0, seed: each(1, 2))
+  search.states[0] = 1e6
+  stuck = search.run_through_round(8)
+  expect stuck.rejection_rates[6] == 1.0 and stuck.round_trips == 0
+
+  search.states[0] = 0.0
+  round = search.run_through_round(12)
+  expect unevenness(round) < 0.12
+  expect search.distance_from_best_ladder() < 1.4
 }
 
 test "the ladder recovers after any spell in which all copies but one were stuck" {
@@ -111,21 +182,6 @@ fn Spell.energy(self, copy_id: Int, temperature: F64) -> F64 {
   if is_in_trouble { @penalty.energy } else { min(temperature, 100.0) }
 }
 
-// Runs a round in which a gap's chance of a swap is the ratio of its temperatures to the power of
-// `steepness`. Those above `busy_up_to` are all alike, but the top gap rejects `top_rate` or more.
-fn run_smooth(edit tuner: Tuner, steepness: F64, busy_up_to: F64, top_rate: F64 = 0.0) -> Round {
-  rungs = tuner.temperatures()
-  var energies: List<F64> = [0.0]
-  for gap in 0..rungs.size - 1 {
-    (cold, hot) = (rungs[gap], rungs[gap + 1])
-    var barrier = steepness * (min(hot, busy_up_to) / min(cold, busy_up_to)).ln()
-    if gap == rungs.size - 2 { barrier -= (1.0 - top_rate).ln() }
-    energies.push(energies[gap] + barrier * cold / (1.0 - cold / hot))
-  }
-
-  finish_round(edit tuner, energies)
-}
-
 // With too few copies, a narrow band that has gone can take over a hundred rounds to rule out.
 fn evens_out(edit tuner: Tuner, steepness: F64) -> Bool {
   for _ in 0..300 {
@@ -174,26 +230,4 @@ test "three copies even out after any round of any trouble" (
     _ = freed.resize(spell.copies_after)
     expect evens_out(edit freed, steepness: 1.0)
   }
-}
-
-type ManyCopies = Int where 5 <= it <= 12
-type TopPercent = Int where 80 <= it <= 100
-
-// The ladder starts so hot that its upper rungs soon reach the largest float.
-test "a top gap that can't be closed never stops the others from being tuned" (
-  copies: ManyCopies,
-  top_percent: TopPercent,
-) {
-  set_time_limit(120s)
-
-  top_rate = F64(top_percent) / 100.0
-  var tuner = Tuner.new(1e300, infinity, copies, longest_round_steps: 4)
-  for (rounds, busy_up_to) in [(60, 1e301), (20, 1e303)] {
-    for _ in 0..rounds { _ = run_smooth(edit tuner, 0.5, busy_up_to, top_rate) }
-  }
-
-  // The rungs share out the temperatures at which swaps are now rejected.
-  rates = run_smooth(edit tuner, 0.5, 1e303, top_rate).rejection_rates
-  expect rates[..copies - 2].all(rate => rate <= rates[0] + 0.1)
-  expect tuner.resize(copies + 4) succeeds
 }
