@@ -1,3 +1,5 @@
+import ./tests/helpers { are_near }
+
 test "a ladder keeps the temperatures that it's given" {
   ladder = Ladder.of([0.5, 1.0, 7.0])
   expect ladder.temperatures == [0.5, 1.0, 7.0]
@@ -33,20 +35,21 @@ test "a refusal says what's wrong" {
   expect "{LadderError.too_crowded}".contains("too close")
 }
 
-fn Ladder.is_near(self, expected: [F64]) -> Bool {
-  @size() == expected.size and every rung, wanted in expected {
-    @temperatures[rung] == wanted or (@temperatures[rung] / wanted).is_near(1.0, 1e-12)
-  }
-}
-
 test "a geometric ladder has equal ratios" {
-  expect Ladder.geometric(1.0, 8.0, 4).is_near([1.0, 2.0, 4.0, 8.0])
+  expect are_near(Ladder.geometric(1.0, 8.0, 4).temperatures, [1.0, 2.0, 4.0, 8.0])
   expect Ladder.geometric(1.0, 8.0, 2).temperatures == [1.0, 8.0]
-  expect Ladder.geometric(1e-300, 1e300, 5).is_near([1e-300, 1e-150, 1.0, 1e150, 1e300])
+  expect are_near(Ladder.geometric(1e-300, 1e300, 5).temperatures, [
+    1e-300, 1e-150, 1.0, 1e150, 1e300,
+  ])
 }
 
 test "a ladder to infinity has equal steps in the inverse temperature" {
-  expect Ladder.geometric(3.0, F64.infinity(), 4).is_near([3.0, 4.5, 9.0, F64.infinity()])
+  expect are_near(Ladder.geometric(3.0, F64.infinity(), 4).temperatures, [
+    3.0,
+    4.5,
+    9.0,
+    F64.infinity(),
+  ])
 }
 
 test "a geometric ladder refuses bad ends and sizes" {
@@ -105,8 +108,10 @@ fn Ladder.must_respace(self, rates: [F64], size: Int, top_scale: F64 = 0.0) -> L
 
 test "rungs move toward the gap that rejects the most" {
   ladder = Ladder.of([1.0, 2.0, 16.0])
-  expect ladder.must_respace([0.25, 0.75], 3).is_near([1.0, 4.0, 16.0])
-  expect Ladder.of([1.0, 8.0, 16.0]).must_respace([0.75, 0.25], 3).is_near([1.0, 4.0, 16.0])
+  expect are_near(ladder.must_respace([0.25, 0.75], 3).temperatures, [1.0, 4.0, 16.0])
+  expect are_near(Ladder.of([1.0, 8.0, 16.0]).must_respace([0.75, 0.25], 3).temperatures, [
+    1.0, 4.0, 16.0,
+  ])
 
   // Here the top gap's rejections are denser, so the rung leaves it more warily.
   wary = Ladder.of([1.0, 8.0, 9.0]).must_respace([0.75, 0.25], 3)
@@ -119,13 +124,23 @@ test "a rung moves no further into a very wide gap than into a merely wide one" 
   // The wide gap has to give up a twelfth of its rejections, and its neighbor's ratio is 2.
   ratio = F64(2).pow(-F64(0.4).ln() / 0.5 / 12.0)
   down = Ladder.of([1.0 / far, 1.0, 2.0]).must_respace([0.6, 0.5], 3)
-  expect down.is_near([1.0 / far, 1.0 / ratio, 2.0])
-  expect Ladder.of([0.5, 1.0, far]).must_respace([0.5, 0.6], 3).is_near([0.5, ratio, far])
+  expect are_near(down.temperatures, [1.0 / far, 1.0 / ratio, 2.0])
+  expect are_near(Ladder.of([0.5, 1.0, far]).must_respace([0.5, 0.6], 3).temperatures, [
+    0.5,
+    ratio,
+    far,
+  ])
 }
 
 test "a gap that rejects everything is split evenly, however narrow its neighbors are" {
   ladder = Ladder.of([0.999, 1.0, 1e3, 1001.0])
-  expect ladder.must_respace([0.5, 1.0, 0.5], 5).is_near([0.999, 1.0, F64(1e3).sqrt(), 1e3, 1001.0])
+  expect are_near(ladder.must_respace([0.5, 1.0, 0.5], 5).temperatures, [
+    0.999,
+    1.0,
+    F64(1e3).sqrt(),
+    1e3,
+    1001.0,
+  ])
 }
 
 test "rungs leave a gap that's one float wide, whose rate is only a rounding error" {
@@ -136,18 +151,21 @@ test "rungs leave a gap that's one float wide, whose rate is only a rounding err
 
 test "rungs leave the gaps that reject nothing" {
   ladder = Ladder.of([1.0, 2.0, 16.0, 17.0])
-  expect ladder.must_respace([0.0, 0.9, 0.0], 4).is_near([1.0, 4.0, 8.0, 17.0])
+  expect are_near(ladder.must_respace([0.0, 0.9, 0.0], 4).temperatures, [1.0, 4.0, 8.0, 17.0])
 }
 
 test "a ladder whose rejections are even stays as it is" {
   ladder = Ladder.of([1.0, 2.0, 16.0, 17.0, F64.infinity()])
   rate = each(0.0, 0.3, 1.0)
-  expect ladder.must_respace([rate; 4], 5, each(0.0, 1e12)).is_near(ladder.temperatures)
+  expect are_near(
+    ladder.must_respace([rate; 4], 5, each(0.0, 1e12)).temperatures,
+    ladder.temperatures,
+  )
 }
 
 test "respacing can add rungs or drop them" {
   ladder = Ladder.of([1.0, 2.0, 16.0])
-  expect ladder.must_respace([0.25, 0.75], 5).is_near([1.0, 2.0, 4.0, 8.0, 16.0])
+  expect are_near(ladder.must_respace([0.25, 0.75], 5).temperatures, [1.0, 2.0, 4.0, 8.0, 16.0])
   expect ladder.must_respace([0.25, 0.75], 2).temperatures == [1.0, 16.0]
 }
 
@@ -155,7 +173,7 @@ test "below an infinite rung, ratios are equal up to the energies' scale, and th
   e = F64(1).exp()
   ladder = Ladder.of([1.0, F64.infinity()])
   expected = [1.0, e.sqrt(), e, e * e.sqrt(), e * e, 2.0 * e * e, F64.infinity()]
-  expect ladder.must_respace([1.0], 7, top_scale: e * e).is_near(expected)
+  expect are_near(ladder.must_respace([1.0], 7, top_scale: e * e).temperatures, expected)
 }
 
 test "the scale may be further above a rung than a float's ratio can be" {

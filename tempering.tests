@@ -47,6 +47,13 @@ test "a bad report is refused, and changes nothing" {
   expect tuner == before
 }
 
+test "a report with several faults is refused for a count first, and then for its first NaN" {
+  var tuner = Tuner.new(1.0, 16.0, 4)
+  energies = [0.0, F64.nan(), F64.nan(), 0.0]
+  expect tuner.step(energies, [2.0, 2.0]) fails :energy_is_nan(1)
+  expect tuner.step(energies, [2.0]) fails :wrong_draw_count(2, 1)
+}
+
 test "a refusal says what's wrong with the report" {
   expect "{ReportError.wrong_energy_count(4, 3)}" == "expected 4 energies, but got 3"
   expect "{ReportError.wrong_draw_count(2, 4)}" == "expected 2 random numbers, but got 4"

@@ -2,9 +2,61 @@
 // local minima, so every gap between them rejects nearly everything, wherever the rungs are.
 
 import random { Rng }
-import tempering { Tuner }
+import tempering { Round, Tuner }
 import /demo/tours { Search }
-import ./helpers { run_rounds, step_with_rng }
+import ./helpers { are_near, run_rounds, run_with_rung_energies, step_with_rng }
+
+const doubling = [1.0, 2.0, 4.0, 8.0, 16.0]
+
+// Where the rungs go if the two coldest gaps of that ladder count as rejecting nothing.
+const past_the_stall = [1.0, F64(32).sqrt(), 8.0, F64(128).sqrt(), 16.0]
+
+// Runs a round in which every gap rejects everything. The energy on each lively rung climbs at
+// every second step, and the others never change.
+fn run_shut_round(edit tuner: Tuner, lively_rungs: [Int]) -> Round {
+  run_rounds(edit tuner, 1, (edit running) => {
+    by_rung = List.filled_by(5, rung => {
+      is_raised = lively_rungs.has(rung) and running.steps % 2 == 1
+      F64(rung) * 1e9 + if is_raised { 1e6 } else { 0.0 }
+    })
+
+    run_with_rung_energies(edit running, 1, by_rung)
+  })
+}
+
+test "the rungs leave the stalled gaps, though the rates and the advice still count them" {
+  var tuner = Tuner.from_temperatures(doubling, first_round_steps: 32)
+  round = run_shut_round(edit tuner, lively_rungs: [4])
+  expect round.rejection_rates == [1.0; 4] and round.advice() == :at_least(9)
+  expect are_near(tuner.temperatures(), past_the_stall)
+}
+
+test "no stall is seen in a round of 31 steps, or with no lively rung" {
+  var short = Tuner.from_temperatures(doubling, first_round_steps: 31)
+  _ = run_shut_round(edit short, lively_rungs: [4])
+  expect short.temperatures() == doubling
+
+  var still = Tuner.from_temperatures(doubling, first_round_steps: 32)
+  _ = run_shut_round(edit still, lively_rungs: [])
+  expect still.temperatures() == doubling
+}
+
+test "a frozen tuner's suggestions leave the stalled gaps too" {
+  var tuner = Tuner.from_temperatures(doubling, first_round_steps: 32)
+  tuner.freeze()
+  round = run_shut_round(edit tuner, lively_rungs: [4])
+  expect tuner.temperatures() == doubling
+  expect are_near(round.temperatures_for(5), past_the_stall)
+  expect are_near(round.temperatures_for(3), [1.0, 8.0, 16.0])
+}
+
+test "an earlier round's climbs don't hide a stall" {
+  var tuner = Tuner.from_temperatures(doubling, first_round_steps: 32)
+  _ = run_shut_round(edit tuner, lively_rungs: [0, 1, 2, 3, 4])
+  expect tuner.temperatures() == doubling
+  expect run_shut_round(edit tuner, lively_rungs: [4]).steps == 64
+  expect are_near(tuner.temperatures(), past_the_stall)
+}
 
 // This stands in for slow/about_zero.stet.
 test "a search for a short tour wastes few rungs on a coldest temperature of 1e-9" {

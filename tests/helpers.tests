@@ -47,6 +47,13 @@ pub fn holders(tuner: Tuner) -> List<Size> {
   List.filled_by(tuner.copies(), rung => tuner.copy_at(rung))
 }
 
+// Whether each temperature is within this share of the one that's expected.
+pub fn are_near(temperatures: [F64], expected: [F64], tolerance: F64 = 1e-12) -> Bool {
+  temperatures.size == expected.size and every rung, wanted in expected {
+    temperatures[rung] == wanted or (temperatures[rung] / wanted).is_near(1.0, tolerance)
+  }
+}
+
 // How much more the worst gap rejected than the best.
 pub fn unevenness(round: Round) -> F64 {
   rates = round.rejection_rates.sorted()

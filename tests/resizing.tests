@@ -137,6 +137,14 @@ test "a request for rungs that can't be told apart is refused" {
   expect_refusal(after_steps([1.0, 1.0 + F64.epsilon()], steps: each(16, 26)), 3, :too_crowded)
 }
 
+test "a request can use every float between the ends, but no more" {
+  floats = List.filled_by(4, at => 1.0 + F64(at) * F64.epsilon())
+  var tuner = after_steps([floats[0], floats[3]], steps: 16)
+  expect tuner.resize(5) fails :too_crowded
+  _ = tuner.resize(4)
+  expect tuner.temperatures() == floats
+}
+
 test "a request for more copies than there are floats is refused at once" {
   var tuner = Tuner.new(1.0, each(16.0, 1e300, F64.infinity()), 3)
   run_with_rung_energies(edit tuner, 16, [0.0, 0.0, each(0.0, 1e9)])

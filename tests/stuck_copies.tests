@@ -49,6 +49,18 @@ test "a frozen tuner soon shows that a copy is stuck" {
   expect stuck.advice() == :at_least(3) and tuner.temperatures() == [1.0, 2.0]
 }
 
+test "a copy at minus infinity sinks to the coldest rung, and stays there" {
+  var tuner = Tuner.from_temperatures([1.0, 4.0, 16.0])
+  for step in 1..=16 {
+    step_with_halves(edit tuner, [0.0, 0.0, -infinity])
+    expect (tuner.rung_of(2) == 0) == (step >= 3)
+  }
+
+  round = last_round(tuner)
+  expect round.rejection_rates == [13.0 / 16.0, 1.0 / 16.0]
+  expect round.round_trips == 0 and round.advice() == :at_least(3)
+}
+
 test "asking for the number that's running after every round changes nothing under a stuck copy" {
   var asking = Tuner.new(1.0, 100.0, 8, longest_round_steps: 256)
   var silent = copy asking
