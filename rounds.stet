@@ -159,43 +159,58 @@ pub fn Tally.new(gaps: Size, wanted: RoundLength, longest: RoundLength?) -> Tall
 
 pub fn Tally.gaps(self) -> Size { @rejections.size }
 
-// Adds one step. This counts the chance of a rejection and not whether one happened, and does so
-// for the gaps that had no turn too. The mean is the same, with far less noise.
-pub fn Tally.record(edit self, swap_chances: [F64], ended_trip: Bool) {
-  require swap_chances.size == @gaps()
+// Every measurement is as it is at the start of a round.
+pub spec fn Tally.has_measured_nothing(self) -> Bool {
+  @steps == 0
+    and @round_trips == 0
+    and @rejections.all(total => total == 0.0)
+    and identical(@top_rises, Rises.new())
+    and identical(@climbs, Climbs.new(@gaps() + 1))
+}
+
+// Adds all that one step's report shows. `energies` has each copy's, and `holders` has the copy on
+// each rung. This has to come before the step's swaps, while the copies are still where they found
+// those energies.
+pub fn Tally.record(
+  edit self,
+  energies: [F64],
+  holders: [Size],
+  swap_chances: [F64],
+  is_top_infinite: Bool,
+) {
+  require swap_chances.size == @gaps() >= 1
+  require energies.size == @gaps() + 1 and holders.size == energies.size
+  proved require every copy_id in holders { copy_id < energies.size }
   proved require every chance in swap_chances { 0.0 <= chance <= 1.0 }
 
   claim @gaps() == (old self).gaps() and @steps == old @steps + 1
-  claim @rounds_finished == old @rounds_finished
+  claim @rounds_finished == old @rounds_finished and @round_trips == old @round_trips
   claim @length == old @length and @longest == old @longest
-  claim @round_trips == old @round_trips + if ended_trip { 1 } else { 0 }
-  claim identical(@top_rises, old @top_rises)
   claim every gap, chance in swap_chances {
     identical(@rejections[gap], (old @rejections)[gap] + (1.0 - chance))
   }
 
+  @climbs.record(energies, holders)
+  if is_top_infinite {
+    top_gap = @gaps() - 1
+    rise = energies[holders[top_gap + 1]] - energies[holders[top_gap]]
+    @top_rises.add(rise, 1.0 - swap_chances[top_gap])
+  }
+
+  // This counts the chance of a rejection and not whether one happened, and does so for the gaps
+  // that had no turn too. The mean is the same, with far less noise.
   for gap, chance in swap_chances {
     proof one_more_step(@rejections[gap], @steps, 1.0 - chance)
     @rejections[gap] += 1.0 - chance
   }
 
-  if ended_trip { @round_trips += 1 }
   @steps += 1
 }
 
-// Adds how far the hottest copy's energy was above its neighbor's at one step.
-pub fn Tally.record_top_rise(edit self, rise: F64, swap_chance: F64) {
-  @top_rises.add(rise, 1.0 - swap_chance)
-}
+pub fn Tally.count_round_trip(edit self) {
+  claim identical(self, Tally { ..old self, round_trips: old @round_trips + 1 })
 
-// Adds each copy's energy at one step. `holders` has the copy on each rung.
-pub fn Tally.record_climbs(edit self, energies: [F64], holders: [Size]) {
-  require energies.size == @gaps() + 1 and holders.size == energies.size
-  proved require every copy_id in holders { copy_id < energies.size }
-
-  claim identical(self, Tally { ..old self, climbs: @climbs })
-
-  @climbs.record(energies, holders)
+  @round_trips += 1
 }
 
 // Starts this round again on a ladder with this many gaps, and drops what it had measured.
@@ -213,7 +228,7 @@ pub inline fn Tally.finish_if_due(edit self, measured: Ladder) -> Round? {
   claim if result is none { identical(self, old self) }
   claim if result is some(round) {
     round.rejection_rates.size == @gaps()
-      and @steps == 0
+      and @has_measured_nothing()
       and @length == held_to(@longest, 2 * round.steps)
   }
 
@@ -222,16 +237,14 @@ pub inline fn Tally.finish_if_due(edit self, measured: Ladder) -> Round? {
       and round.number == old @rounds_finished + 1
       and @rounds_finished == round.number
       and round.round_trips == old @round_trips
-      and @round_trips == 0
       and identical(round.ladder, measured)
       and round.earlier.is_empty()
       and identical(round.top_scale, (old @top_rises).scale())
-      and identical(@top_rises, Rises.new())
   }
 
   claim if result is some(round) {
     every gap, total in old @rejections {
-      identical(round.rejection_rates[gap], total / F64(round.steps)) and @rejections[gap] == 0.0
+      identical(round.rejection_rates[gap], total / F64(round.steps))
     }
   }
 

@@ -7,7 +7,6 @@
 pub module
 
 import ./advice
-import ./climbs { Climbs }
 import ./ladder { Ladder }
 import ./metropolis { Contender }
 import ./placement { Placement }
@@ -256,7 +255,6 @@ pub fn Tuner.step(edit self, energies: [F64], draws: [F64]) -> List<Swap> fails 
       if ends_round {
         @last_round is some(round)
           and identical(round.rejection_rates[gap], total / F64(round.steps))
-          and @tally.rejections[gap] == 0.0
       } else {
         identical(@tally.rejections[gap], total)
       }
@@ -267,9 +265,7 @@ pub fn Tuner.step(edit self, energies: [F64], draws: [F64]) -> List<Swap> fails 
   claim if succeeds {
     top_rises = (old self).top_rises_after(energies)
     if ends_round {
-      @last_round is some(round)
-        and identical(round.top_scale, top_rises.scale())
-        and identical(@tally.top_rises, Rises.new())
+      @last_round is some(round) and identical(round.top_scale, top_rises.scale())
     } else {
       identical(@tally.top_rises, top_rises)
     }
@@ -300,15 +296,16 @@ pub fn Tuner.step(edit self, energies: [F64], draws: [F64]) -> List<Swap> fails 
 
   @check_report(energies, draws)
   chances = @swap_chances(energies)
-  @tally.record_climbs(energies, @placement.holders)
-  if not @ladder.hottest().is_finite() { @measure_top_gap(energies, chances) }
+  is_top_infinite = not @ladder.hottest().is_finite()
+  @tally.record(energies, @placement.holders, chances, is_top_infinite)
 
   // Settling this before the swaps keeps the proof short.
   prove identical(@tally.top_rises, (old self).top_rises_after(energies))
 
   swaps = @placement.swap_across(choose_gaps(chances, draws, @steps))
-  ended_trip = @trips.observe(coldest: @copy_at(0), hottest: @copy_at(@copies() - 1))
-  @tally.record(chances, ended_trip)
+  holders = @placement.holders
+  ended_trip = @trips.observe(coldest: holders[0], hottest: holders[holders.size - 1])
+  if ended_trip { @tally.count_round_trip() }
   @steps += 1
   if @tally.finish_if_due(@ladder) is some(measured) {
     round = if @last_round is some(previous) { measured.after(previous) } else { measured }
@@ -317,15 +314,6 @@ pub fn Tuner.step(edit self, energies: [F64], draws: [F64]) -> List<Swap> fails 
   }
 
   swaps
-}
-
-// This has to come before the swaps, while the copies are still where they found these energies.
-fn Tuner.measure_top_gap(edit self, energies: [F64], chances: [F64]) {
-  proved require energies.size == @copies() and chances.size == @copies() - 1
-
-  gap = @copies() - 2
-  rise = energies[@copy_at(gap + 1)] - energies[@copy_at(gap)]
-  @tally.record_top_rise(rise, chances[gap])
 }
 
 fn Tuner.respace(edit self, round: Round) {
@@ -480,11 +468,8 @@ spec fn Tuner.is_new(self, first_round_steps: Int, longest_round_steps: RoundLen
     and @last_round is none
     and @trips.has_counted([@ends()])
     and @retired_round_trips() == 0
-    and @round_start() == 0
-    and @trips_before_round() == 0
-    and @tally.rejections.all(total => total == 0.0)
-    and identical(@tally.top_rises, Rises.new())
-    and identical(@tally.climbs, Climbs.new(@copies()))
+    and @round_trips() == 0
+    and @tally.has_measured_nothing()
     and @tally.longest == longest_round_steps
     and @round_end() == rounds.held_to(longest_round_steps, first_round_steps)
     and every copy_id in 0..@copies() { @rung_of(copy_id) == copy_id }
@@ -516,20 +501,15 @@ spec fn Tuner.is_in_next_round(self, before: Tuner) -> Bool {
     and round.number == @rounds_finished()
     and round.steps == @steps - before.round_start()
     and round.round_trips == @round_trips() - before.trips_before_round()
-    and @round_start() == @steps
     and @round_end() == @steps + rounds.held_to(before.tally.longest, 2 * round.steps)
-    and @trips_before_round() == @round_trips()
+    and @tally.has_measured_nothing()
 }
 
 // The same round is under way, but it has all of its steps to go, and has measured nothing.
 spec fn Tuner.has_restarted_round(self, before: Tuner) -> Bool {
   @rounds_finished() == before.rounds_finished()
-    and @round_start() == @steps
     and @round_end() == @steps + before.round_end() - before.round_start()
-    and @trips_before_round() == @round_trips()
-    and @tally.rejections.all(total => total == 0.0)
-    and identical(@tally.top_rises, Rises.new())
-    and identical(@tally.climbs, Climbs.new(@copies()))
+    and @tally.has_measured_nothing()
 }
 
 // The round suggests a ladder for these copies, and that's the one in use.
