@@ -19,26 +19,26 @@ pub type Round {
   pub readonly rejection_rates: List<F64>,
   // The round trips that ended in this round.
   pub readonly round_trips: Size,
-  ladder: Ladder,
-  // The scale of the energies that the top gap rejected, or zero if it wasn't measured.
-  internal readonly top_scale: F64,
+  // The ladder that it ran on, with what it measured there.
+  internal readonly survey: Survey,
   // How many of the coldest gaps get no rungs, since the search has stalled there.
   ignored_gaps: Size,
   // What the rounds before it measured, oldest first, as far back as it agrees with them. Once
   // rounds are cut short, some of those are left out.
   internal readonly earlier: List<Survey>,
 }
-  claim @rejection_rates.size == @ladder.size() - 1
+  // Callers can't see a survey, so its rates are repeated for them.
+  claim identical(@rejection_rates, @survey.rates)
   claim every rate in @rejection_rates { 0.0 <= rate <= 1.0 }
 
   // What's remembered grows with the rounds, and not with the steps.
   claim @earlier.size < @number
 
 // The temperatures that the round ran at, coldest first.
-pub fn Round.temperatures(self) -> [F64] { @ladder.temperatures }
+pub fn Round.temperatures(self) -> [F64] { @survey.ladder.temperatures }
 
 internal spec fn Round.ran_between_ends_of(self, other: Ladder) -> Bool {
-  @ladder.coldest() == other.coldest() and @ladder.hottest() == other.hottest()
+  @survey.ladder.coldest() == other.coldest() and @survey.ladder.hottest() == other.hottest()
 }
 
 // How many copies are worth running between these two ends.
@@ -53,7 +53,7 @@ pub fn Round.advice(self) -> Advice {
 // round and those before it measured. It's the ladder that `Tuner.resize` moves to.
 pub fn Round.temperatures_for(self, copies: Int) -> List<F64> fails LadderError {
   // Only the two ends limit the number. Nothing that was reported does.
-  claim succeeds == (copies >= 2 and @ladder.has_room_for(copies))
+  claim succeeds == (copies >= 2 and @survey.ladder.has_room_for(copies))
   claim if succeeds {
     ladder.is_ladder(result)
       and result.size == copies
@@ -71,15 +71,11 @@ internal fn Round.respaced(self, size: Int) -> Ladder? {
   require size >= 2
 
   // Later rounds remember the rates as they were measured, since they compare their own with them.
-  rates = List.filled_by(@rejection_rates.size, gap => {
-    if gap < @ignored_gaps { 0.0 } else { @rejection_rates[gap] }
+  rates = List.filled_by(@survey.rates.size, gap => {
+    if gap < @ignored_gaps { 0.0 } else { @survey.rates[gap] }
   })
 
-  Survey { ..@survey(), rates }.respaced(@earlier, size)
-}
-
-fn Round.survey(self) -> Survey {
-  Survey { ladder: @ladder, rates: @rejection_rates, top_scale: @top_scale }
+  Survey { ..@survey, rates }.respaced(@earlier, size)
 }
 
 // Returns this round, remembering those before it unless it contradicts them.
@@ -89,7 +85,7 @@ internal fn Round.after(self, previous: Round) -> Round {
   claim identical(result, Round { ..self, earlier: result.earlier })
   claim result.remembers_only(previous) and result.remembers_few_more_than(previous)
 
-  var earlier = copy @survey().agreeing(previous.earlier + [previous.survey()])
+  var earlier = copy @survey.agreeing(previous.earlier + [previous.survey])
 
   // Rounds that double are always few, but those that are cut short pile up with the steps.
   if @steps < 2 * previous.steps { earlier = surveys.thinned(earlier) }
@@ -102,9 +98,7 @@ internal spec fn Round.remembers_only(self, previous: Round) -> Bool {
   newest = @earlier.last() else return true
   inherited = @earlier[..@earlier.size - 1]
   may_skip = @steps < 2 * previous.steps and @earlier.size >= 32
-  identical(newest.ladder, previous.ladder)
-    and identical(newest.rates, previous.rejection_rates)
-    and identical(newest.top_scale, previous.top_scale)
+  identical(newest, previous.survey)
     and (are_latest(inherited, previous.earlier)
       or (may_skip and are_latest_but_one(inherited, previous.earlier)))
 }
@@ -125,8 +119,7 @@ internal spec fn Round.remembers_few_more_than(self, previous: Round) -> Bool {
 // Advice comes from what one round measured, and suggestions from that and what it remembers.
 // Neither depends on how early or late the round was.
 pub proof fn only_measurements_matter(a: Round, b: Round, size: Int) {
-  require identical(a.ladder, b.ladder)
-  require identical(a.rejection_rates, b.rejection_rates) and identical(a.top_scale, b.top_scale)
+  require identical(a.survey, b.survey)
 
   claim a.advice() == b.advice()
 
@@ -237,9 +230,9 @@ pub inline fn Tally.finish_if_due(edit self, measured: Ladder) -> Round? {
       and round.number == old @rounds_finished + 1
       and @rounds_finished == round.number
       and round.round_trips == old @round_trips
-      and identical(round.ladder, measured)
+      and identical(round.survey.ladder, measured)
       and round.earlier.is_empty()
-      and identical(round.top_scale, (old @top_rises).scale())
+      and identical(round.survey.top_scale, (old @top_rises).scale())
   }
 
   claim if result is some(round) {
@@ -264,8 +257,7 @@ fn Tally.finish(edit self, measured: Ladder) -> Round {
     ignored_gaps: @climbs.gaps_to_ignore(rates, @steps),
     rejection_rates: rates,
     round_trips: @round_trips,
-    ladder: measured,
-    top_scale: @top_rises.scale(),
+    survey: Survey { ladder: measured, rates, top_scale: @top_rises.scale() },
     earlier: [],
   }
 

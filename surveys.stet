@@ -32,10 +32,15 @@ const enough_surveys = 32
 // The latest surveys are kept however even they are, since their rungs are near those in use.
 const recent_surveys = 16
 
-// A ladder, and the share of swaps that each of its gaps rejects. `top_scale` is as in
-// `Ladder.respaced`.
-pub data Survey { ladder: Ladder, rates: List<F64>, top_scale: F64 }
-  where rates.size == ladder.size() - 1
+// A ladder, and what was measured on it.
+pub data Survey {
+  ladder: Ladder,
+  // The share of swaps that each gap rejects.
+  rates: List<F64>,
+  // The scale of the energies that the top gap rejected, or zero if that's unknown. It only matters
+  // if the hottest rung is infinite.
+  top_scale: F64,
+} where rates.size == ladder.size() - 1
 
 // Returns the earlier surveys that are still worth going by. If this one contradicts any, the
 // search has changed since, so those before that one go too. They're listed oldest first.

@@ -265,7 +265,7 @@ pub fn Tuner.step(edit self, energies: [F64], draws: [F64]) -> List<Swap> fails 
   claim if succeeds {
     top_rises = (old self).top_rises_after(energies)
     if ends_round {
-      @last_round is some(round) and identical(round.top_scale, top_rises.scale())
+      @last_round is some(round) and identical(round.survey.top_scale, top_rises.scale())
     } else {
       identical(@tally.top_rises, top_rises)
     }
