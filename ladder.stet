@@ -1,6 +1,8 @@
 // The temperatures that the copies run at. Rung 0 is the coldest, and gap g lies between rungs g
 // and g + 1.
 
+import ./room
+
 pub type Ladder { pub readonly temperatures: List<F64> }
   claim is_ladder(@temperatures)
 
@@ -27,26 +29,6 @@ pub spec fn is_ladder(temperatures: [F64]) -> Bool {
     }
 }
 
-// There are at least this many floats from one end to the other, and a list can be that long.
-pub spec fn Ladder.has_room_for(self, size: Int) -> Bool {
-  size <= Int(@hottest().bits()) - Int(@coldest().bits()) + 1 and size <= 1 << 56
-}
-
-// So tuning never runs out of room.
-pub proof fn has_room_for_own_rungs(ladder: Ladder) {
-  claim ladder.has_room_for(ladder.size())
-
-  each_rung_takes_a_float(ladder, ladder.size() - 1)
-}
-
-proof fn each_rung_takes_a_float(ladder: Ladder, rung: Size) {
-  require rung < ladder.size()
-
-  claim Int(ladder.temperatures[rung].bits()) - Int(ladder.coldest().bits()) >= rung
-
-  if rung > 0 { each_rung_takes_a_float(ladder, rung - 1) }
-}
-
 pub fn Ladder.of(take temperatures: List<F64>) -> Ladder fails LadderError {
   claim succeeds == is_ladder(old temperatures)
   claim if succeeds { identical(result.temperatures, old temperatures) }
@@ -56,6 +38,13 @@ pub fn Ladder.of(take temperatures: List<F64>) -> Ladder fails LadderError {
     if temperature.is_nan() or temperature <= 0.0 { fail :not_positive(rung) }
     if rung > 0 and temperature <= temperatures[rung - 1] { fail :not_rising(rung) }
   }
+
+  Ladder { temperatures }
+}
+
+// For a caller that has proved what `of` would check.
+pub fn Ladder.of_ordered(take temperatures: List<F64>) -> Ladder {
+  proved require is_ladder(temperatures)
 
   Ladder { temperatures }
 }
@@ -126,56 +115,25 @@ pub fn Ladder.with_rungs(self, extra: [F64]) -> Ladder {
 // many swaps as every other. `rejection_rates` has the rate that each of this ladder's gaps had.
 // `top_scale` is the scale of the energies that the top gap rejected, or zero if that's unknown. It
 // only matters if the hottest rung is infinite.
-// Returns none if there aren't that many floats from one end to the other.
 //
 // The rates of narrow gaps add up like distances, so this lays them end to end, cuts that line into
 // equal parts, and looks up the temperature at each cut.
-pub fn Ladder.respaced(self, rejection_rates: [F64], size: Int, top_scale: F64 = 0.0) -> Ladder? {
-  require rejection_rates.size == @size() - 1 and size >= 2
+pub fn Ladder.respaced(self, rejection_rates: [F64], size: Size, top_scale: F64 = 0.0) -> Ladder {
+  require rejection_rates.size == @size() - 1
+  proved require size >= 2 and room.has_room_for(self, size)
 
-  claim (result is not none) == @has_room_for(size)
-  claim if result is some(new) {
-    new.size() == size and new.coldest() == @coldest() and new.hottest() == @hottest()
-  }
-
-  (first, last) = (place_of(@coldest()), place_of(@hottest()))
-  if size > last - first + 1 or Size.of(size) is none { return none }
+  claim result.size() == size and result.coldest() == @coldest() and result.hottest() == @hottest()
 
   distances = rung_distances(rejection_rates)
   total = distances[distances.size - 1]
-  var temperatures: List<F64> = [@coldest()], place = first
-  for rung in 1..size - 1 {
-    invariant temperatures.size == rung and temperatures[0] == @coldest()
-    invariant first <= place <= last - (size - rung)
-    invariant temperatures[rung - 1] == at_place(place)
-    invariant every hot in 0..rung {
-      every cold in 0..hot { temperatures[cold] < temperatures[hot] }
-    }
-
+  room.fit(self, size, rung => {
     distance = total * F64(rung) / F64(size - 1)
 
     // This never finds a gap of no width, since that has no distance inside it.
     gap = distances[1..distances.size - 1].partition_point(start => start <= distance)
     fraction = (distance - distances[gap]) / (distances[gap + 1] - distances[gap])
-    wanted = @temperature_in(gap, fraction, rejection_rates, top_scale)
-
-    // Rungs that would meet go on neighboring floats, and leave one for each rung that's to come.
-    // So a crowd in one place never keeps the other rungs from moving.
-    place = place_of(wanted).clamp(place + 1, last - (size - 1 - rung))
-    temperatures.push(at_place(place))
-  }
-
-  temperatures.push(@hottest())
-  Ladder { temperatures }
-}
-
-// The bits of the positive floats number them in order, from 1 for the least up to infinity.
-fn place_of(temperature: F64) -> Int { Int(temperature.abs().bits()) }
-
-fn at_place(place: Int) -> F64 {
-  require place >= 1
-
-  F64.from_bits(u64(place))
+    @temperature_in(gap, fraction, rejection_rates, top_scale)
+  })
 }
 
 // Returns how far each rung is from the coldest, which is the sum of the rejection rates below it.

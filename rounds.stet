@@ -6,6 +6,7 @@ import ./advice { Advice }
 import ./climbs { Climbs }
 import ./ladder { Ladder, LadderError }
 import ./rises { Rises }
+import ./room
 import ./surveys { Survey }
 
 pub type RoundLength = Int where it >= 1
@@ -53,7 +54,7 @@ pub fn Round.advice(self) -> Advice {
 // round and those before it measured. It's the ladder that `Tuner.resize` moves to.
 pub fn Round.temperatures_for(self, copies: Int) -> List<F64> fails LadderError {
   // Only the two ends limit the number. Nothing that was reported does.
-  claim succeeds == (copies >= 2 and @survey.ladder.has_room_for(copies))
+  claim succeeds == (copies >= 2 and room.has_room_for(@survey.ladder, copies))
   claim if succeeds {
     ladder.is_ladder(result)
       and result.size == copies
@@ -62,13 +63,13 @@ pub fn Round.temperatures_for(self, copies: Int) -> List<F64> fails LadderError 
   }
 
   if copies < 2 { fail :too_few_rungs }
-  resized = @respaced(copies) else fail :too_crowded
-  resized.temperatures
+  if not room.is_enough(@survey.ladder, copies) { fail :too_crowded }
+  @respaced(copies).temperatures
 }
 
 // Tuning and `temperatures_for` both come here, so that they agree.
-internal fn Round.respaced(self, size: Int) -> Ladder? {
-  require size >= 2
+internal fn Round.respaced(self, size: Size) -> Ladder {
+  proved require size >= 2 and room.has_room_for(@survey.ladder, size)
 
   // Later rounds remember the rates as they were measured, since they compare their own with them.
   rates = List.filled_by(@survey.rates.size, gap => {

@@ -4,6 +4,7 @@
 
 import ./advice
 import ./ladder { Ladder }
+import ./room
 
 // Two accounts of the same rejections disagree if they're further apart than this. Less may be
 // noise, or come from adding up the rates of wide gaps.
@@ -102,16 +103,14 @@ fn Survey.exceeds(self, other: Survey) -> Bool {
   false
 }
 
-// Returns a ladder of `size` rungs on which every gap should reject as many swaps as every other,
-// or none if there's no room for them. Earlier surveys are noisier than this one, so they're only
-// used if they show something that it can't.
-pub fn Survey.respaced(self, earlier: [Survey], size: Int) -> Ladder? {
-  require size >= 2
+// Returns a ladder of `size` rungs on which every gap should reject as many swaps as every other.
+// Earlier surveys are noisier than this one, so they're only used if they show something that it
+// can't.
+pub fn Survey.respaced(self, earlier: [Survey], size: Size) -> Ladder {
+  proved require size >= 2 and room.has_room_for(@ladder, size)
 
-  claim (result is not none) == @ladder.has_room_for(size)
-  claim if result is some(new) {
-    new.size() == size and new.coldest() == @ladder.coldest() and new.hottest() == @ladder.hottest()
-  }
+  claim result.size() == size
+  claim result.coldest() == @ladder.coldest() and result.hottest() == @ladder.hottest()
 
   detailed = @detailed_by(earlier)
   best = if @misplaces(detailed) and not detailed.has_wall() { detailed } else { self }

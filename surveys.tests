@@ -71,7 +71,7 @@ test "earlier surveys move no rung if they only differ a little from the latest"
 test "rungs stay in a narrow band that's at either end of a wide gap" {
   earlier = [survey([1.0, 100.0, 101.0, 1e4], [0.0, 1.0, 0.0])]
   latest = survey([1.0, 2.0, 100.5, 1e4], each([0.0, 0.6, 0.4], [0.0, 0.4, 0.6]))
-  respaced = latest.respaced(earlier, 4) else panic("there should be room")
+  respaced = latest.respaced(earlier, 4)
   expect respaced.temperatures[1..3].all(temperature => 100.0 < temperature < 101.0)
 }
 
@@ -85,5 +85,5 @@ test "earlier surveys move no rung if they trace the rejections to a few floats"
 test "a band of 1 in a trillion still draws the rungs" {
   earlier = [survey([1.0, 100.0, 100.0 + 1e-10, 1e4], [0.0, 1.0, 0.0])]
   latest = survey([1.0, 2.0, 1e4], [0.2, 1.0])
-  expect latest.respaced(earlier, 3) is some(new) and new.temperatures[1].is_near(100.0, 1e-9)
+  expect latest.respaced(earlier, 3).temperatures[1].is_near(100.0, 1e-9)
 }

@@ -11,6 +11,7 @@ import ./ladder { Ladder }
 import ./metropolis { Contender }
 import ./placement { Placement }
 import ./rises { Rises }
+import ./room
 import ./rounds { Tally }
 import ./trips { Ends, Trips }
 
@@ -319,7 +320,9 @@ pub fn Tuner.step(edit self, energies: [F64], draws: [F64]) -> List<Swap> fails 
 fn Tuner.respace(edit self, round: Round) {
   proved require round.ran_between_ends_of(@ladder)
 
-  @ladder = round.respaced(@copies()) else panic("the rungs in use show that there's room")
+  // This is why tuning never runs out of room.
+  proof room.has_room_for_own_rungs(@ladder)
+  @ladder = round.respaced(@copies())
 }
 
 // Changes the number of copies, and moves to the ladder that the last finished round suggests for
@@ -331,7 +334,7 @@ pub fn Tuner.resize(edit self, copies: Int) -> List<Origin> fails ResizeError {
   } else if old @last_round is not none {
     if copies < 2 {
       fails :too_few_copies
-    } else if copies == (old self).copies() or (old @ladder).has_room_for(copies) {
+    } else if copies == (old self).copies() or room.has_room_for(old @ladder, copies) {
       succeeds
     } else {
       fails :too_crowded
@@ -388,8 +391,9 @@ pub fn Tuner.resize(edit self, copies: Int) -> List<Origin> fails ResizeError {
   // Growing by none leaves each copy to continue itself.
   running = @copies()
   if copies == running { return @placement.grow(copies) }
+  if not room.is_enough(@ladder, copies) { fail :too_crowded }
 
-  suggested = round.respaced(copies) else fail :too_crowded
+  suggested = round.respaced(copies)
   origins = if copies < running { @placement.shrink(copies) } else { @placement.grow(copies) }
   @trips.hand_over(origins)
   @tally.restart(gaps: copies - 1)
