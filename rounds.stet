@@ -7,6 +7,7 @@ import ./climbs { Climbs }
 import ./ladder { Ladder, LadderError }
 import ./rises { Rises }
 import ./room
+import ./suggestion
 import ./surveys { Survey }
 
 pub type RoundLength = Int where it >= 1
@@ -64,19 +65,14 @@ pub fn Round.temperatures_for(self, copies: Int) -> List<F64> fails LadderError 
 
   if copies < 2 { fail :too_few_rungs }
   if not room.is_enough(@survey.ladder, copies) { fail :too_crowded }
-  @respaced(copies).temperatures
+  @suggested_ladder(copies).temperatures
 }
 
 // Tuning and `temperatures_for` both come here, so that they agree.
-internal fn Round.respaced(self, size: Size) -> Ladder {
+internal fn Round.suggested_ladder(self, size: Size) -> Ladder {
   proved require size >= 2 and room.has_room_for(@survey.ladder, size)
 
-  // Later rounds remember the rates as they were measured, since they compare their own with them.
-  rates = List.filled_by(@survey.rates.size, gap => {
-    if gap < @ignored_gaps { 0.0 } else { @survey.rates[gap] }
-  })
-
-  Survey { ..@survey, rates }.respaced(@earlier, size)
+  suggestion.ladder_for(@survey, @ignored_gaps, @earlier, size)
 }
 
 // Returns this round, remembering those before it unless it contradicts them.

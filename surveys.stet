@@ -3,8 +3,8 @@
 // moved off it. Earlier rounds had their rungs elsewhere, and between them they pin the band down.
 
 import ./advice
+import ./interpolation
 import ./ladder { Ladder }
-import ./room
 
 // Two accounts of the same rejections disagree if they're further apart than this. Less may be
 // noise, or come from adding up the rates of wide gaps.
@@ -42,6 +42,51 @@ pub data Survey {
   // if the hottest rung is infinite.
   top_scale: F64,
 } where rates.size == ladder.size() - 1
+
+// Returns the temperature that has this fraction of a gap's rejections below it, going by the rates
+// of the gap and its neighbors.
+pub fn Survey.temperature_in(self, gap: Int, fraction: F64) -> F64 {
+  require 0 <= gap < @rates.size
+
+  (cold, hot) = (@ladder.temperatures[gap], @ladder.temperatures[gap + 1])
+  if not hot.is_finite() {
+    return interpolation.between(cold, hot, fraction, @top_scale)
+  }
+
+  // Measure from the nearer rung, but not from an end of the ladder. Tuning draws the other rungs
+  // to where swaps are rejected, while an end may be far from there.
+  has_gap_below = gap > 0
+  has_gap_above = gap + 1 < @rates.size
+  position = if has_gap_below and (fraction < 0.5 or not has_gap_above) {
+    fraction * @busy_part(gap, neighbor: gap - 1)
+  } else if has_gap_above {
+    1.0 - (1.0 - fraction) * @busy_part(gap, neighbor: gap + 1)
+  } else {
+    fraction
+  }
+
+  interpolation.between(cold, hot, position, @top_scale)
+}
+
+// Returns how much of a gap its rejections would fill, from 0 to 1, if they were as dense as its
+// neighbor's. A wide gap may reject nothing over most of its width. If its rejections were spread
+// over all of that, a little noise in the rates would throw a well-placed rung far into it.
+fn Survey.busy_part(self, gap: Int, neighbor: Int) -> F64 {
+  require 0 <= gap < @rates.size and 0 <= neighbor < @rates.size
+
+  if @rates[neighbor] == 0.0 { return 1.0 }
+
+  // A rate can't pass 1 however wide its gap is. This is about the rate while that's low, but has
+  // no limit, so a gap that rejects everything counts as busy all the way across.
+  rejections = -(-@rates[gap]).log1p()
+  min(1.0, rejections / @rates[neighbor] * @width(neighbor) / @width(gap))
+}
+
+pub fn Survey.width(self, gap: Int) -> F64 {
+  require 0 <= gap < @rates.size
+
+  interpolation.width(@ladder.temperatures[gap], @ladder.temperatures[gap + 1], @top_scale)
+}
 
 // Returns the earlier surveys that are still worth going by. If this one contradicts any, the
 // search has changed since, so those before that one go too. They're listed oldest first.
@@ -103,26 +148,15 @@ fn Survey.exceeds(self, other: Survey) -> Bool {
   false
 }
 
-// Returns a ladder of `size` rungs on which every gap should reject as many swaps as every other.
-// Earlier surveys are noisier than this one, so they're only used if they show something that it
-// can't.
-pub fn Survey.respaced(self, earlier: [Survey], size: Size) -> Ladder {
-  proved require size >= 2 and room.has_room_for(@ladder, size)
-
-  claim result.size() == size
-  claim result.coldest() == @ladder.coldest() and result.hottest() == @ladder.hottest()
-
-  detailed = @detailed_by(earlier)
-  best = if @misplaces(detailed) and not detailed.has_wall() { detailed } else { self }
-  best.ladder.respaced(best.rates, size, @top_scale)
-}
-
 // Splits each gap at the earlier surveys' rungs, and shares its rate out among the parts. The
 // earlier surveys only decide those shares, and never how much a gap rejects in all.
-fn Survey.detailed_by(self, earlier: [Survey]) -> Survey {
+pub fn Survey.detailed_by(self, earlier: [Survey]) -> Survey {
   ladder = @ladder.with_rungs(earlier.flat_map(survey => survey.ladder.temperatures))
-  widths =
-    List.filled_by(ladder.size() - 1, gap => min(ladder.width(gap, @top_scale), widest_start))
+  rungs = ladder.temperatures
+  widths = List.filled_by(rungs.size - 1, gap => {
+    min(interpolation.width(rungs[gap], rungs[gap + 1], @top_scale), widest_start)
+  })
+
   var detailed = Survey { ladder, rates: widths, top_scale: @top_scale }
 
   // Going from the oldest to the newest lets each survey overrule those before it.
@@ -155,14 +189,20 @@ fn likely_total(rate: F64, old_total: F64) -> F64 {
 
 // Whether going by this survey alone would put some rejections far from where a more detailed one
 // has them.
-fn Survey.misplaces(self, detailed: Survey) -> Bool {
+pub fn Survey.misplaces(self, detailed: Survey) -> Bool {
   for gap, (from, to) in @ladder.overlaps(detailed.ladder) {
     rate = @rates[gap]
     var below = 0.0
     for part in from..to {
       rung = detailed.ladder.temperatures[part]
-      if below > tolerance and rung < @temperature_in(gap, below - tolerance) { return true }
-      if below + tolerance < rate and rung > @temperature_in(gap, below + tolerance) { return true }
+      if below > tolerance and rung < @temperature_in(gap, (below - tolerance) / rate) {
+        return true
+      }
+
+      if below + tolerance < rate and rung > @temperature_in(gap, (below + tolerance) / rate) {
+        return true
+      }
+
       below += detailed.rates[part]
     }
   }
@@ -173,18 +213,11 @@ fn Survey.misplaces(self, detailed: Survey) -> Bool {
 // Whether rejections have been traced to gaps that are too narrow to split much further. No ladder
 // could close those, so they come from something like a stuck copy, and not from a band. A rung
 // that went by them might never move far enough to show that they're gone.
-fn Survey.has_wall(self) -> Bool {
+pub fn Survey.has_wall(self) -> Bool {
   var walled = 0.0
   for gap, rate in @rates {
-    if @ladder.width(gap, @top_scale) < wall_width { walled += rate }
+    if @width(gap) < wall_width { walled += rate }
   }
 
   walled > tolerance
-}
-
-// The temperature that has this much of a gap's rate below it, going by this survey alone.
-fn Survey.temperature_in(self, gap: Int, below: F64) -> F64 {
-  require 0 <= gap < @rates.size
-
-  @ladder.temperature_in(gap, below / @rates[gap], @rates, @top_scale)
 }

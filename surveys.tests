@@ -1,4 +1,4 @@
-fn survey(temperatures: [F64], rates: [F64]) -> Survey {
+pub fn survey(temperatures: [F64], rates: [F64]) -> Survey {
   Survey { ladder: Ladder.of(copy temperatures), rates: copy rates, top_scale: 0.0 }
 }
 
@@ -59,31 +59,4 @@ test "an earlier gap that rejected everything may have held far more than a narr
   earlier = [survey([1.0, 1.1, 1e9], [0.05, 1.0])]
   detailed = survey([1.0, 2.0, 1e9], [0.5, 1.0]).detailed_by(earlier)
   expect detailed.rates[0].is_near(0.05, 0.01)
-}
-
-test "earlier surveys move no rung if they only differ a little from the latest" {
-  earlier = [survey([1.0, 2.0, 16.0, 64.0], [0.3, 0.5, 0.3])]
-  latest = survey([1.0, 4.0, 8.0, 64.0], [0.5, 0.2, 0.6])
-  size = each(4, 9)
-  expect latest.respaced(earlier, size) == latest.ladder.respaced(latest.rates, size)
-}
-
-test "rungs stay in a narrow band that's at either end of a wide gap" {
-  earlier = [survey([1.0, 100.0, 101.0, 1e4], [0.0, 1.0, 0.0])]
-  latest = survey([1.0, 2.0, 100.5, 1e4], each([0.0, 0.6, 0.4], [0.0, 0.4, 0.6]))
-  respaced = latest.respaced(earlier, 4)
-  expect respaced.temperatures[1..3].all(temperature => 100.0 < temperature < 101.0)
-}
-
-test "earlier surveys move no rung if they trace the rejections to a few floats" {
-  earlier = [survey([1.0, 100.0, 100.0 + each(2e-14, 5e-12), 1e4], [0.0, 1.0, 0.0])]
-  latest = survey([1.0, 2.0, 1e4], [0.2, 1.0])
-  size = each(3, 9)
-  expect latest.respaced(earlier, size) == latest.ladder.respaced(latest.rates, size)
-}
-
-test "a band of 1 in a trillion still draws the rungs" {
-  earlier = [survey([1.0, 100.0, 100.0 + 1e-10, 1e4], [0.0, 1.0, 0.0])]
-  latest = survey([1.0, 2.0, 1e4], [0.2, 1.0])
-  expect latest.respaced(earlier, 3).temperatures[1].is_near(100.0, 1e-9)
 }

@@ -322,7 +322,7 @@ fn Tuner.respace(edit self, round: Round) {
 
   // This is why tuning never runs out of room.
   proof room.has_room_for_own_rungs(@ladder)
-  @ladder = round.respaced(@copies())
+  @ladder = round.suggested_ladder(@copies())
 }
 
 // Changes the number of copies, and moves to the ladder that the last finished round suggests for
@@ -393,7 +393,7 @@ pub fn Tuner.resize(edit self, copies: Int) -> List<Origin> fails ResizeError {
   if copies == running { return @placement.grow(copies) }
   if not room.is_enough(@ladder, copies) { fail :too_crowded }
 
-  suggested = round.respaced(copies)
+  suggested = round.suggested_ladder(copies)
   origins = if copies < running { @placement.shrink(copies) } else { @placement.grow(copies) }
   @trips.hand_over(origins)
   @tally.restart(gaps: copies - 1)
