@@ -4,6 +4,7 @@
 
 import ./advice { Advice }
 import ./climbs { Climbs }
+import ./forgetting
 import ./ladder { Ladder, LadderError }
 import ./rises { Rises }
 import ./room
@@ -82,10 +83,10 @@ internal fn Round.after(self, previous: Round) -> Round {
   claim identical(result, Round { ..self, earlier: result.earlier })
   claim result.remembers_only(previous) and result.remembers_few_more_than(previous)
 
-  var earlier = copy @survey.agreeing(previous.earlier + [previous.survey])
+  var earlier = copy forgetting.agreeing(@survey, previous.earlier + [previous.survey])
 
   // Rounds that double are always few, but those that are cut short pile up with the steps.
-  if @steps < 2 * previous.steps { earlier = surveys.thinned(earlier) }
+  if @steps < 2 * previous.steps { earlier = forgetting.thinned(earlier) }
   Round { ..self, earlier }
 }
 
@@ -105,7 +106,7 @@ spec fn are_latest(kept: [Survey], known: [Survey]) -> Bool {
 }
 
 spec fn are_latest_but_one(kept: [Survey], known: [Survey]) -> Bool {
-  kept.size < known.size and surveys.lacks_one(kept, known[known.size - kept.size - 1..])
+  kept.size < known.size and forgetting.lacks_one(kept, known[known.size - kept.size - 1..])
 }
 
 // Past 32, what's remembered only grows when the rounds double.

@@ -1,8 +1,10 @@
 // Goes from what a round measured to the ladder that it suggests.
 
+import ./combining
 import ./ladder { Ladder }
 import ./room
 import ./surveys { Survey }
+import ./trust
 
 // Returns a ladder of `size` rungs between the same two ends, on which every gap should reject as
 // many swaps as every other. The `ignored_gaps` coldest gaps get no rungs, since the search has
@@ -15,8 +17,8 @@ pub fn ladder_for(measured: Survey, ignored_gaps: Size, earlier: [Survey], size:
   claim result.hottest() == measured.ladder.hottest()
 
   latest = ignoring_coldest(measured, ignored_gaps)
-  detailed = latest.detailed_by(earlier)
-  best = if latest.misplaces(detailed) and not detailed.has_wall() { detailed } else { latest }
+  detailed = combining.in_detail(latest, earlier)
+  best = if trust.is_worth_using(detailed, latest) { detailed } else { latest }
   evened_out(best, size)
 }
 
