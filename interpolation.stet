@@ -2,7 +2,7 @@
 // that's unknown. It only matters if the hotter rung is infinite.
 
 // Returns the temperature that's this fraction of the way from `cold` to `hot`.
-pub fn between(cold: F64, hot: F64, fraction: F64, scale: F64) -> F64 {
+pub inline fn between(cold: F64, hot: F64, fraction: F64, scale: F64) -> F64 {
   if hot.is_finite() {
     in_logarithm(cold, hot, fraction)
   } else {

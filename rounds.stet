@@ -77,10 +77,10 @@ internal fn Round.suggested_ladder(self, size: Size) -> Ladder {
 }
 
 // Returns this round, remembering those before it unless it contradicts them.
-internal fn Round.after(self, previous: Round) -> Round {
+internal fn Round.after(take self, previous: Round) -> Round {
   proved require previous.number < @number
 
-  claim identical(result, Round { ..self, earlier: result.earlier })
+  claim identical(result, Round { ..old self, earlier: result.earlier })
   claim result.remembers_only(previous) and result.remembers_few_more_than(previous)
 
   var earlier = copy forgetting.agreeing(@survey, previous.earlier + [previous.survey])

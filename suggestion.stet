@@ -26,7 +26,7 @@ pub fn ladder_for(measured: Survey, ignored_gaps: Size, earlier: [Survey], size:
 // as they were measured, since later rounds compare their own with them.
 fn ignoring_coldest(survey: Survey, gaps: Size) -> Survey {
   rates = List.filled_by(survey.rates.size, gap => if gap < gaps { 0.0 } else { survey.rates[gap] })
-  Survey { ..survey, rates }
+  Survey { ladder: survey.ladder, rates, top_scale: survey.top_scale }
 }
 
 // The rates of narrow gaps add up like distances, so this lays them end to end, cuts that line into

@@ -26,7 +26,7 @@ fn corrects(detailed: Survey, latest: Survey) -> Bool {
     for part in from..to {
       rung = detailed.ladder.temperatures[part]
       (less, more) = (below - least_correction, below + least_correction)
-      if less > 0.0 and rung < latest.temperature_in(gap, less / rate) { return true }
+      if below > least_correction and rung < latest.temperature_in(gap, less / rate) { return true }
       if more < rate and rung > latest.temperature_in(gap, more / rate) { return true }
       below += detailed.rates[part]
     }
