@@ -300,8 +300,9 @@ pub fn Tuner.step(edit self, energies: [F64], draws: [F64]) -> List<Swap> fails 
   is_top_infinite = not @ladder.hottest().is_finite()
   @tally.record(energies, @placement.holders, chances, is_top_infinite)
 
-  // Settling this before the swaps keeps the proof short.
+  // Settling these before the swaps keeps the proof short.
   prove identical(@tally.top_rises, (old self).top_rises_after(energies))
+  prove every gap, chance in chances { identical(chance, (old self).chance_across(gap, energies)) }
 
   swaps = @placement.swap_across(choose_gaps(chances, draws, @steps))
   holders = @placement.holders
